@@ -1,0 +1,106 @@
+// The outline of a building, a post or a bed.
+import math { tau }
+import ./geometry { Coordinate, Point }
+
+// One side of an outline. The inside is on its left.
+pub data Edge { from: Point, to: Point }
+
+// Positive if the point is to the left of the edge's line, and negative if it's to the right.
+pub fn Edge.side_of(self, point: Point) -> Int { @from.to(@to).cross(@from.to(point)).sign() }
+
+pub fn Edge.has(self, point: Point) -> Bool {
+  @side_of(point) == 0 and point.to(@from).dot(point.to(@to)) <= 0
+}
+
+// Whether each edge has its ends on opposite sides of the other, so that they form an X.
+pub fn Edge.crosses(self, other: Edge) -> Bool {
+  @side_of(other.from) * @side_of(other.to) < 0 and other.side_of(@from) * other.side_of(@to) < 0
+}
+
+// A polygon that neither crosses nor touches itself. Its edges run anticlockwise.
+pub type Outline { pub readonly edges: List<Edge> }
+
+pub table Flaw   | message: Str {
+  too_few_points | "an outline needs at least three different points"
+  tangled        | "the outline crosses or touches itself"
+  out_of_range   | "the outline goes more than 1,000 km from 0,0"
+}
+
+fn edges_through(points: [Point]) -> List<Edge> {
+  List.filled_by(points.size, i => Edge { from: points[i], to: points[(i + 1) % points.size] })
+}
+
+fn is_tangled(edges: [Edge]) -> Bool {
+  for i, edge in edges {
+    for j, other in edges {
+      is_own_point = j == i or j == (i + 1) % edges.size
+      if edge.crosses(other) or (edge.has(other.from) and not is_own_point) { return true }
+    }
+  }
+
+  false
+}
+
+fn runs_anticlockwise(edges: [Edge]) -> Bool {
+  var twice_area = i128(0)
+  for edge in edges {
+    twice_area += edge.from.x * edge.to.y - edge.from.y * edge.to.x
+  }
+
+  twice_area > 0
+}
+
+// The points may go round either way, and the last may repeat the first.
+pub fn Outline.through(take points: List<Point>) -> Outline {
+  points.dedup()
+  if points.size > 1 and points.first() == points.last() { points.truncate(points.size - 1) }
+  if points.size < 3 { fail Flaw.too_few_points }
+
+  edges = edges_through(points)
+  if is_tangled(edges) { fail Flaw.tangled }
+  Outline {
+    edges: if runs_anticlockwise(edges) { edges } else { edges_through(points.reversed()) },
+  }
+}
+
+// Each count is a multiple of 4, so a stake can stand exactly on the north, south, east or west.
+table sides_for(radius: Int) -> Int {
+  0..=99     => 8
+  100..=499  => 16
+  500..=1999 => 32
+  else       => 64
+}
+
+fn nearest_coordinate(millimetres: F64) -> Coordinate {
+  whole = millimetres.round().to_int() else fail Flaw.out_of_range
+  Coordinate.of(whole) else fail Flaw.out_of_range
+}
+
+// A regular polygon whose corners are on the circle, to the nearest millimetre.
+pub fn Outline.round(centre: Point, radius: Int) -> Outline {
+  require radius > 0
+
+  sides = sides_for(radius)
+  var points = List<Point>()
+  for side in 0..sides {
+    angle = tau * F64(side) / F64(sides)
+    x = nearest_coordinate(F64(centre.x) + F64(radius) * angle.cos())
+    y = nearest_coordinate(F64(centre.y) + F64(radius) * angle.sin())
+    points.push(Point { x, y })
+  }
+
+  Outline.through(points)
+}
+
+// Whether the point is inside the outline, and not on it.
+pub fn Outline.surrounds(self, point: Point) -> Bool {
+  if @edges.any(edge => edge.has(point)) { return false }
+
+  // Count the edges that a line going east from the point would cross.
+  crossings = @edges.count(edge => {
+    (edge.from.y <= point.y < edge.to.y and edge.side_of(point) > 0)
+      or (edge.to.y <= point.y < edge.from.y and edge.side_of(point) < 0)
+  })
+
+  crossings % 2 == 1
+}
