@@ -1,0 +1,129 @@
+// Random fields, and a slow model of them that shares no geometry with the program.
+//
+// The model knows only convex solids, and has no cases for brushing or touching. It makes each
+// solid a hair larger, which closes the gap between two that touch, and goes round that.
+import math { tau }
+import random
+import vectors { Vec2, vec2 }
+import ./field { Field }
+
+pub type Spot = Vec2<F64>
+
+// In millimetres, like every length here.
+pub const hair = 0.002
+
+// Its points run anticlockwise.
+pub data Convex { points: List<Spot> }
+
+fn Convex.outward(self, side: Int) -> Spot {
+  along = @points[(side + 1) % @points.size] - @points[side]
+  vec2(along.y, -along.x) / along.length()
+}
+
+// Whether the line from `a` to `b` meets this shape, once its sides are moved out by `margin`.
+pub fn Convex.meets(self, a: Spot, b: Spot, margin: F64) -> Bool {
+  var enters = 0.0, leaves = 1.0
+  for side, point in @points {
+    outward = @outward(side)
+    (from, to) = (outward.dot(a - point) - margin, outward.dot(b - point) - margin)
+    if from > 0.0 and to > 0.0 { return false }
+    if from > 0.0 { enters = max(enters, from / (from - to)) }
+    if to > 0.0 { leaves = min(leaves, from / (from - to)) }
+  }
+
+  enters <= leaves
+}
+
+pub data World { field: Field, solids: List<Convex>, beds: List<Convex> }
+
+pub fn World.is_clear(self, a: Spot, b: Spot, margin: F64 = hair) -> Bool {
+  not @solids.any(solid => solid.meets(a, b, margin))
+}
+
+// The spots of open ground on a tiny circle around this one, which may be on a wall.
+pub fn World.beside(self, spot: Spot) -> List<Spot> {
+  around = List.filled_by(500, i => {
+    angle = tau * F64(i) / 500.0
+    spot + vec2(angle.cos(), angle.sin()) * 0.5
+  })
+
+  around.filter(near => @is_clear(near, near, 1.5 * hair))
+}
+
+fn convex(metres: [(Int, Int)]) -> Convex {
+  Convex { points: metres.map(((x, y)) => vec2(F64(x), F64(y)) * 1000.0) }
+}
+
+fn written(metres: [(Int, Int)]) -> Text { metres.map(((x, y)) => "{x},{y}").join(" ") }
+
+fn box(x: Int, y: Int, width: Int, height: Int) -> List<(Int, Int)> {
+  [(x, y), (x + width, y), (x + width, y + height), (x, y + height)]
+}
+
+// A box or a triangle. On so coarse a grid, shapes often touch, overlap or line up.
+fn random_shape(edit rng: random.Rng) -> List<(Int, Int)> {
+  (x, y) = (rng.below(9), rng.below(9))
+  if rng.below(2) == 0 { return box(x, y, 1 + rng.below(3), 1 + rng.below(3)) }
+  loop {
+    (ax, ay, bx, by) = (rng.below(7) - 3, rng.below(7) - 3, rng.below(7) - 3, rng.below(7) - 3)
+    if ax * by > ay * bx { return [(x, y), (x + ax, y + ay), (x + bx, y + by)] }
+  }
+}
+
+pub fn World.random(seed: u32) -> World {
+  var rng = random.new(seed), text = "", solids = List<Convex>(), beds = List<Convex>()
+  for _ in 0..rng.below(9) {
+    (x, y) = (rng.below(9), rng.below(9))
+    match rng.below(8) {
+      0 => text.add("post: {x},{y} radius 0.{rng.below(2)}9\n")
+      1 => {
+        text.add("building: {written([(x, y + 3), (x + 1, y + 3), (x + 1, y + 1)])} ")
+        text.add("{written([(x + 3, y + 1), (x + 3, y), (x, y)])}\n")
+        solids.append([convex(box(x, y, 3, 1)), convex(box(x, y, 1, 3))])
+      }
+      else => {
+        shape = random_shape(edit rng)
+        text.add("building: {written(shape)}\n")
+        solids.push(convex(shape))
+      }
+    }
+  }
+
+  for _ in 0..rng.below(3) {
+    shape = random_shape(edit rng)
+    text.add("bed: {written(shape)}\n")
+    beds.push(convex(shape))
+  }
+
+  text.add("rope: {1 + rng.below(16)}\n")
+  loop {
+    field = Field.read("{text}stake: {rng.below(11)},{rng.below(11)}") catch e {
+      expect e.message.starts_with("the stake is")
+      continue
+    }
+
+    for post in field.yard.obstacles.filter(obstacle => obstacle.kind is :post) {
+      solids.push(Convex { points: post.outline.edges.map(edge => edge.from.spot()) })
+    }
+
+    return World { field, solids, beds }
+  }
+}
+
+// Spots all over a random world, and a little beyond it.
+pub fn scattered_spots(seed: u32, count: Size) -> List<Spot> {
+  var rng = random.new(seed)
+  List.filled_by(count, _ => vec2(rng.float(), rng.float()) * 16_000.0 - 3000.0)
+}
+
+// Whether a spot is in the slice of ground between a pivot and two spots on its rim.
+pub fn is_in_slice(spot: Spot, from: Spot, to: Spot, is_arc: Bool) -> Bool {
+  sign = if from.cross(to) > 0.0 { 1.0 } else { -1.0 }
+  is_between = sign * from.cross(spot) > 0.0 and sign * spot.cross(to) > 0.0
+  is_between
+    and if is_arc {
+      spot.length() < from.length()
+    } else {
+      sign * (to - from).cross(spot - from) > 0.0
+    }
+}
