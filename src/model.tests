@@ -127,3 +127,42 @@ pub fn is_in_slice(spot: Spot, from: Spot, to: Spot, is_arc: Bool) -> Bool {
       sign * (to - from).cross(spot - from) > 0.0
     }
 }
+
+// Spots that a route may bend at, and how far each is from the stake.
+pub fn World.stops(self) -> List<(Spot, F64)> {
+  var stops: List<(Spot, F64)> = [(@beside(@field.stake.at.spot())[0], 0.0)]
+  for solid in @solids {
+    for side, point in solid.points {
+      (a, b) =
+        (solid.outward(side), solid.outward((side + solid.points.size - 1) % solid.points.size))
+      stops.push((point + (a + b) * (2.0 * hair / (1.0 + a.dot(b))), F64.infinity()))
+    }
+  }
+
+  var is_improving = true
+  while is_improving {
+    is_improving = false
+    for i in 0..stops.size {
+      distance = @distance_by(stops, stops[i].0)
+      if distance < stops[i].1 - 1e-6 {
+        stops[i].1 = distance
+        is_improving = true
+      }
+    }
+  }
+
+  stops
+}
+
+// The length of the shortest way from the stake, to within `slack`. It's infinite if there's none.
+pub fn World.distance_by(self, stops: [(Spot, F64)], spot: Spot) -> F64 {
+  var best = F64.infinity()
+  for (stop, so_far) in stops {
+    total = so_far + (spot - stop).length()
+    if total < best and @is_clear(stop, spot) { best = total }
+  }
+
+  best
+}
+
+pub const slack = 3.0
