@@ -4,7 +4,7 @@
 import ./catches { Swing, Turn }
 import ./field { Field }
 import ./geometry { Point, Sector, Sense, Spot }
-import ./tether { Catch, Tether }
+import ./tether { Catch, Move, Tether }
 import ./view { View, tolerance }
 import ./yard { Yard }
 
@@ -135,4 +135,16 @@ pub fn laps(field: Field) -> [Lap; 2] {
   first = outward.lap(field, field.stake.at.spot())
   second = Plan { ..outward, sense: :clockwise }.lap(field, first.tether.goat)
   [first, second]
+}
+
+// The moves in which the rope sweeps over grass, rather than coming back over it.
+pub fn grazing_moves(walked: [Lap]) -> List<Move> {
+  var moves = List<Move>()
+  for lap in walked {
+    for event in lap.tether.log {
+      if event is :moved(move) and move.is_grazing { moves.push(move) }
+    }
+  }
+
+  moves
 }

@@ -1,7 +1,6 @@
 import vectors { vec2 }
 import ./metres
 import ./model { World, hair, slack }
-import ./tether { Move }
 
 fn Limit.corners(self) -> Text {
   @held.map(hold => metres.show_point(hold.corner.anchor.at)).join(" ")
@@ -89,10 +88,7 @@ fn is_straight(pivot: Spot, corner: Spot, goat: Spot) -> Bool {
 test "the goat grazes just the grass that's within a rope's length, around obstacles" (seed: u32) {
   world = World.random(seed)
   (stops, rope) = (world.stops(), F64(world.field.rope))
-  moves = laps(world.field).flat_map(lap => lap.tether.log).filter_map(event => {
-    if event is :moved(move) and move.is_grazing { move } else { none }
-  })
-
+  moves = grazing_moves(laps(world.field))
   for spot in model.scattered_spots(seed, 200) {
     distance = world.distance_by(stops, spot)
     is_grazed = moves.any(move => {
