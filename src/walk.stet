@@ -106,6 +106,7 @@ fn Plan.go_round(self, edit tether: Tether, visit: Visit, edit limit: Limit?) {
     step_to(edit tether, to_corner)
   }
 
+  // allow(slow-guard): the check that the span is clear is meant to run at every catch.
   tether.catch_on(visit.turn.corner, @yard)
   ground = @sweep(edit tether, visit.turn.bend, visit.purpose, edit limit)
   for slice in reverse ground.slices {
