@@ -1,0 +1,83 @@
+import ./model { Convex, World, hair, slack }
+
+fn lengths(text: Str) -> List<Size?> {
+  ways(Field.read("rope: 1\n" + text)).map(way => way?.length)
+}
+
+fn advice_for(text: Str) -> Advice { advice(ways(Field.read("rope: 1\n" + text))) }
+
+test "the nearest part of a bed may be in the middle of a side" {
+  field = Field.read("stake: 0,0\nrope: 1\nbed: 5,-3 6,-3 6,4 5,4")
+  expect advice(ways(field)) == :rope(4990)
+  expect is_safe(ways(field), 4999) and not is_safe(ways(field), 5000)
+}
+
+test "the way goes round a barn, and not through it" {
+  barn = "stake: 2,0\nbuilding: 0,0 6,0 6,4 0,4\n"
+  expect advice_for(barn + "bed: 2,4 3,4 3,5 2,5") == :rope(7990)
+
+  // This one pokes out of the back wall, and the way ends where it does.
+  expect advice_for(barn + "bed: 1,3 5,3 3,5") == :rope(7990)
+}
+
+test "a bed is safe behind walls that only touch, but not behind a gap of a millimetre" {
+  pen = "stake: 2,2\nbed: 7,0 8,0 8,1\nbuilding: 0,0 5,0 5,1 1,1 1,4 0,4\n"
+  expect lengths(pen + "building: 5,1 6,1 6,5 1,5 1,4 5,4") == [none]
+  expect advice_for(pen + "building: 5,1 6,1 6,5 1,5 1,4 5,4") == :any_rope
+  expect advice_for(pen + "building: 5,1.001 6,1.001 6,5 1,5 1,4 5,4") == :rope(5390)
+}
+
+test "no rope spares a bed that the stake is in, or right beside" {
+  expect advice_for("bed: 0,0 4,0 4,4 0,4\nstake: " + each("1,1", "0,0", "2,0", "2,-0.014"))
+    == :move_the_stake
+  expect advice_for("bed: 0,0 4,0 4,4 0,4\nstake: 2,-0.016") == :rope(10)
+}
+
+test "a bed may be as far off as a field allows" {
+  far = "stake: -1000000,-1000000\nbed: 1000000,1000000 999999,1000000 1000000,999999"
+  expect advice_for(far) == :rope(2_828_426_410)
+}
+
+fn border_spots(bed: Convex) -> List<Spot> {
+  var spots = List<Spot>()
+  for side, point in bed.points {
+    for step in 0..30 {
+      spots.push(point.mix(bed.points[(side + 1) % bed.points.size], F64(step) / 30.0))
+    }
+  }
+
+  spots
+}
+
+test "no spot of a bed is nearer than its way says" (seed: u32) {
+  world = World.random(seed)
+  (stops, to_beds) = (world.stops(), ways(world.field))
+  for i, bed in world.beds {
+    for spot in border_spots(bed)
+        + bed.points.map(point => point.mix(bed.points[0].mix(bed.points[2], 0.5), 1e-4)) {
+      distance = world.distance_by(stops, spot)
+      if distance == F64.infinity() { continue }
+      expect to_beds[i] is some(way) and F64(way.length) / 1000.0 < distance + slack
+      if advice(to_beds) is :rope(millimetres) { expect F64(millimetres) < distance }
+    }
+  }
+}
+
+test "each way is one that a goat could take, and ends at its bed" (seed: u32) {
+  world = World.random(seed)
+  stops = world.stops()
+  for i, found in ways(world.field) {
+    way = found else continue
+    end = way.route[way.route.size - 1]
+    expect way.route[0] == world.field.stake.at.spot() and world.beds[i].meets(end, end, hair)
+
+    var length = 0.0
+    for j in 1..way.route.size {
+      expect world.is_clear(way.route[j - 1], way.route[j], -hair)
+      length += (way.route[j] - way.route[j - 1]).length()
+    }
+
+    expect (length - F64(way.length) / 1000.0).abs() < 0.1
+    expect world.beside(end).any(near => world.distance_by(stops, near) < length + slack)
+  }
+}
