@@ -3,14 +3,18 @@ import cli
 import io
 import system
 import ./field { Field }
+import ./metres
 import ./report
+import ./survey { Survey }
 
 // Shows where a tethered goat can graze, and whether the garden is safe.
 data Options {
   field: cli.FileOrDash,  // the stake, rope, obstacles and beds, or - for standard input
+  rope: Text?,            // try this many metres of rope, in place of the field's
+  corners: Bool,          // list each catch and release
 }
 
-Options is cli.Cli { field as "FIELD" }
+Options is cli.Cli { field as "FIELD", rope as "--rope METRES" }
 
 table Trouble | exit_code: u8 {
   bad_field   | 1
@@ -33,8 +37,16 @@ fn read_field(file: cli.FileOrDash) -> Field {
 }
 
 fn run(options: Options) {
-  field = read_field(options.field)
-  io.with_stdout(add => add(report.write(field))) catch e {
+  var field = read_field(options.field)
+  if options.rope is some(word) {
+    field.rope = metres.read_length(word) else fail Failure {
+      trouble: :bad_command,
+      message: "--rope takes metres, from 0.001 to 1000000",
+    }
+  }
+
+  words = report.write(Survey.new(field), lists_corners: options.corners)
+  io.with_stdout(add => add(words)) catch e {
     fail Failure { trouble: :lost_output, message: "{e}" }
   }
 }

@@ -19,6 +19,15 @@ test "reads a file or standard input" with scenarios {
   })
 }
 
+test "the suggested rope makes the garden safe" with scenarios {
+  with_tool(() => {
+    expect run_command("barn.txt --rope 9").stdout
+      .ends_with("is not safe. A rope of 8.99 m spares every bed.\n")
+    expect run_command("barn.txt --rope 8.99").stdout.contains("The garden is safe.")
+    expect run_command("barn.txt --corners").stdout.contains("release Barn at 6,0")
+  })
+}
+
 test "each kind of trouble has its exit code" with scenarios {
   with_tool(() => {
     expect run_command("-", input: "rope: 1\nrope: 2")
@@ -27,6 +36,11 @@ test "each kind of trouble has its exit code" with scenarios {
       == CommandResult { exit_code: 1, stderr: "goat: there's no stake\n" }
     expect run_command("x")
       == CommandResult { exit_code: 2, stderr: "goat: \"x\": no such file or folder\n" }
+    expect run_command("barn.txt --rope 0") == CommandResult {
+      exit_code: 2,
+      stderr: "goat: --rope takes metres, from 0.001 to 1000000\n",
+    }
+
     expect run_command("").exit_code == 2
     expect run_command("--help").stdout.contains("usage")
   })

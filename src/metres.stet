@@ -1,5 +1,5 @@
 // Lengths and points as people write them, in metres.
-import ./geometry { Coordinate, Point, max_coordinate }
+import ./geometry { Coordinate, Point, Spot, max_coordinate }
 
 type Metres = Decimal(3)
 
@@ -19,11 +19,22 @@ pub fn show(millimetres: Int) -> Text { Metres.units(millimetres).text().without
 
 pub fn show_point(point: Point) -> Text { "{show(point.x)},{show(point.y)}" }
 
+// To the nearest centimetre, with halves rounded up.
+pub fn show_rounded(millimetres: F64) -> Text {
+  centimetres = (millimetres / 10.0 + 0.5).floor().to_int() else panic("it's within the field")
+  show(centimetres * 10)
+}
+
+pub fn show_micrometres(length: Int) -> Text { show_rounded(F64(length) / 1000.0) }
+
+pub fn show_spot(spot: Spot) -> Text { "{show_rounded(spot.x)},{show_rounded(spot.y)}" }
+
 test "what's shown reads back the same" (point: Point, length: Length) {
   expect read_point(show_point(point)) == point
   expect read_length(show(length)) == length
 }
 
 expect show_point(Point { x: -1500, y: 10_000 }) == "-1.5,10"
+expect show_micrometres(each(4_995_000, 5_004_999)) == "5"
 expect read_length(each("0", "-1", "0.0005", "1000000.001", "ten", "")) is none
 expect read_point(each("1", "1,", ",1", "1,2,3", "1,1e7")) is none
