@@ -1,5 +1,5 @@
 // These tests run the real main on a simulated machine.
-import server/scenarios { CommandResult, run_command }
+import server/scenarios { CommandResult, read_file, run_command }
 
 const barn = """
   stake: 2,0
@@ -14,17 +14,34 @@ fn with_tool(scene: fn()) {
 
 test "reads a file or standard input" with scenarios {
   with_tool(() => {
-    expect run_command("barn.txt").stdout.starts_with("The goat is on 7 m of rope, staked at 2,0.")
+    expect run_command("barn.txt").stderr.starts_with("The goat is on 7 m of rope, staked at 2,0.")
     expect run_command("-", input: barn) == run_command("barn.txt")
+  })
+}
+
+test "saves the picture and prints the report, or prints both apart" with scenarios {
+  with_tool(() => {
+    printed = run_command("barn.txt")
+    expect printed.stdout.starts_with("<svg") and printed.stdout.ends_with("</svg>\n")
+    expect run_command("barn.txt -o barn.svg") == CommandResult { stdout: printed.stderr }
+    expect read_file("barn.svg") == printed.stdout
+  })
+}
+
+test "the picture never replaces the field" with scenarios {
+  with_tool(() => {
+    expect run_command("barn.txt -o ./barn.txt")
+      == CommandResult { exit_code: 2, stderr: "goat: --out is the field's own file\n" }
+    expect read_file("barn.txt") == barn
   })
 }
 
 test "the suggested rope makes the garden safe" with scenarios {
   with_tool(() => {
-    expect run_command("barn.txt --rope 9").stdout
+    expect run_command("barn.txt --rope 9").stderr
       .ends_with("is not safe. A rope of 8.99 m spares every bed.\n")
-    expect run_command("barn.txt --rope 8.99").stdout.contains("The garden is safe.")
-    expect run_command("barn.txt --corners").stdout.contains("release Barn at 6,0")
+    expect run_command("barn.txt --rope 8.99").stderr.contains("The garden is safe.")
+    expect run_command("barn.txt --corners").stderr.contains("release Barn at 6,0")
   })
 }
 
@@ -41,6 +58,7 @@ test "each kind of trouble has its exit code" with scenarios {
       stderr: "goat: --rope takes metres, from 0.001 to 1000000\n",
     }
 
+    expect run_command("barn.txt -o no/such.svg").exit_code == 3
     expect run_command("").exit_code == 2
     expect run_command("--help").stdout.contains("usage")
   })

@@ -19,8 +19,9 @@ expect_text() {
 }
 
 printf 'stake: 0,0\nrope: 5\n' > field.txt
-expect_exit 0 "$PROGRAM" field.txt
+expect_exit 0 "$PROGRAM" field.txt -o field.svg
 expect_text out '5 m of rope'
+expect_text field.svg "</svg>"
 
 expect_exit 2 "$PROGRAM" missing
 expect_text err 'no such file or folder'

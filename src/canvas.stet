@@ -1,0 +1,99 @@
+// Where the field goes on the page, and how its shapes are written in SVG.
+import markup
+import vectors { vec2 }
+import ./geometry { Spot }
+import ./outline { Outline }
+import ./survey { Survey }
+import ./tether { Move }
+import ./walk
+
+// The page's layout, in pixels.
+pub const width = 900.0
+pub const margin = 24.0
+pub const map_top = 88.0
+pub const map_width = width - 2.0 * margin
+const max_map_height = 640.0
+const min_map_height = 280.0
+const padding = 44.0
+
+pub data Box { low: Spot, high: Spot }
+
+pub fn Box.around(spots: [Spot]) -> Box {
+  var box = Box { low: spots[0], high: spots[0] }
+  for spot in spots {
+    box = Box { low: box.low.min(spot), high: box.high.max(spot) }
+  }
+
+  box
+}
+
+pub fn Box.of(outline: Outline) -> Box { Box.around(outline.edges.map(edge => edge.from.spot())) }
+
+pub fn Box.centre(self) -> Spot { @low.mix(@high, 0.5) }
+
+pub fn Box.extent(self) -> Spot { @high - @low }
+
+// All that the goat grazes, with the beds and obstacles that are near enough not to dwarf it.
+fn ground_to_show(survey: Survey) -> Box {
+  var spots = List<Spot>()
+  for move in walk.grazing_moves(survey.laps) {
+    pivot = move.pivot.spot()
+    spots.extend([pivot, pivot + move.from, pivot + move.to])
+  }
+
+  grazed = Box.around(spots)
+  near = max(grazed.extent().x, grazed.extent().y) * 0.75
+  (low, high) = (grazed.low - vec2(near, near), grazed.high + vec2(near, near))
+  beds = survey.field.beds.flat_map(bed => bed.outline.edges)
+  for edge in survey.field.yard.walls + beds {
+    spot = edge.from.spot()
+    if low.x <= spot.x <= high.x and low.y <= spot.y <= high.y { spots.push(spot) }
+  }
+
+  Box.around(spots)
+}
+
+// `centre` is the ground at the middle of the map, and `scale` is pixels to the millimetre.
+pub data Canvas { centre: Spot, scale: F64, map_height: F64 }
+
+pub fn Canvas.new(survey: Survey) -> Canvas {
+  ground = ground_to_show(survey)
+  extent = ground.extent()
+  scale = min((map_width - 2.0 * padding) / extent.x, (max_map_height - 2.0 * padding) / extent.y)
+  map_height = max((extent.y * scale + 2.0 * padding).round(), min_map_height)
+  Canvas { centre: ground.centre(), scale, map_height }
+}
+
+pub fn Canvas.map_bottom(self) -> F64 { map_top + @map_height }
+
+// North is at the top.
+pub fn Canvas.pixel(self, spot: Spot) -> Spot {
+  offset = (spot - @centre) * @scale
+  vec2(width / 2.0 + offset.x, map_top + @map_height / 2.0 - offset.y)
+}
+
+pub fn number(pixels: F64) -> Text { pixels.to_fixed(1).without_trailing_zeros() }
+
+pub fn pair(pixel: Spot) -> Text { "{number(pixel.x)},{number(pixel.y)}" }
+
+pub fn Canvas.at(self, spot: Spot) -> Text { pair(@pixel(spot)) }
+
+pub fn Canvas.points(self, outline: Outline) -> Text {
+  outline.edges.map(edge => @at(edge.from.spot())).join(" ")
+}
+
+// The path round the ground that the rope has swept, from a move's start until the goat is at `to`.
+pub fn Canvas.swept(self, move: Move, to: Spot) -> Text {
+  pivot = move.pivot.spot()
+  radius = number(move.to.length() * @scale)
+  flag = if move.from.cross(move.to) > 0.0 { 0 } else { 1 }
+  rim = if move.rim is :arc { "A{radius},{radius} 0 0 {flag} " } else { "L" }
+  "M{@at(pivot)}L{@at(pivot + move.from)}{rim}{@at(pivot + to)}Z"
+}
+
+// Html won't take data in an animation's attributes, so the picture is built as plain text. All of
+// that data is numbers, apart from names and messages, which have to go through here.
+pub fn escaped(words: Str) -> Text {
+  html: Html = "{words}"
+  html.xml()
+}

@@ -1,0 +1,169 @@
+// The SVG: a heading, the map of the field and a key.
+import vectors { vec2 }
+import ./canvas { Box, Canvas, escaped, map_top, map_width, margin, number, pair, width }
+import ./garden
+import ./geometry { Sense, Spot }
+import ./metres
+import ./report
+import ./survey { Survey }
+import ./tether { Move }
+import ./walk
+
+// The styles, the patterns and the goat.
+const art: Str = embed "art.svg"
+
+const grazed_colour = "#e3d88f"
+const eaten_colour = "#e03131"
+const footer_height = 48.0
+
+table flag_colour(sense: Sense) -> Str {
+  :anticlockwise => "#1971c2"
+  :clockwise     => "#9c36b5"
+}
+
+fn text_at(pixel: Spot, class: Str, words: Str) -> Text {
+  """
+    <text class="{class}" x="{number(pixel.x)}" y="{number(pixel.y)}">{escaped(words)}</text>
+
+    """
+}
+
+fn heading(survey: Survey) -> Text {
+  area = report.area(survey.square_metres)
+  summary = "On {metres.show(survey.field.rope)} m of rope, the goat grazes about {area}."
+  colour = if survey.is_safe() { "#2b8a3e" } else { "#c92a2a" }
+  badge = """
+    <rect x="{width - margin - 230.0}" y="18" width="230" height="32" rx="16" fill="{colour}"/>
+
+    """
+  text_at(vec2(margin, 43.0), "title", "The Goat's Winding Rope")
+    + text_at(vec2(margin, 72.0), "summary", "{summary} {report.suggestion(survey)}")
+    + badge
+    + text_at(vec2(width - margin - 115.0, 39.0), "badge", report.verdict(survey))
+}
+
+// Each slice is stroked too, or hairlines would show between them.
+fn grazed_grass(canvas: Canvas, moves: [Move]) -> Text {
+  slices = moves.map(move => "<path d=\"{canvas.swept(move, move.to)}\"/>\n").join("")
+  """
+    <g fill="{grazed_colour}" stroke="{grazed_colour}">
+    <g id="grazed" stroke-width=".9" stroke-linejoin="round">
+    {slices}</g></g>
+
+    """
+}
+
+// Where the grazed ground covers a bed, it's drawn again in red. Safe beds are left out of that,
+// since the stroke would stain one that's just beyond reach.
+fn beds(canvas: Canvas, survey: Survey) -> Text {
+  var all = "", in_reach = ""
+  for i, bed in survey.field.beds {
+    polygon = "<polygon points=\"{canvas.points(bed.outline)}\"/>\n"
+    all.add(polygon)
+    if garden.is_in_reach(survey.ways[i], survey.field.rope) { in_reach.add(polygon) }
+  }
+
+  """
+    <g id="beds" fill="url(#flowers)" stroke="#3e2c20" stroke-width="1.5">
+    {all}</g>
+    <clipPath id="in-reach">{in_reach}</clipPath>
+    <use href="#grazed" clip-path="url(#in-reach)" fill="{eaten_colour}" stroke="{eaten_colour}" opacity=".8"/>
+
+    """
+}
+
+fn obstacles(canvas: Canvas, survey: Survey) -> Text {
+  survey.field.yard.obstacles
+    .map(obstacle => {
+      "<polygon class=\"{obstacle.kind}\" points=\"{canvas.points(obstacle.outline)}\"/>\n"
+    })
+    .join("")
+}
+
+// The shortest way to the nearest bed, which is what sets the suggested length.
+fn nearest_way(canvas: Canvas, survey: Survey) -> Text {
+  ways = survey.ways.filter_map(way => way)
+  nearest = ways.min_by(way => way.length) else return ""
+  "<polyline class=\"way\" points=\"{nearest.route.map(spot => canvas.at(spot)).join(" ")}\"/>\n"
+}
+
+fn labels(canvas: Canvas, survey: Survey) -> Text {
+  var text = ""
+  for obstacle in survey.field.yard.obstacles {
+    box = Box.of(obstacle.outline)
+    room = box.extent() * canvas.scale
+    fits = room.y > 24.0 and room.x > 8.0 * F64(obstacle.name.char_count())
+    drop = if fits { 4.0 } else { room.y / 2.0 + 16.0 }
+    text.add(text_at(canvas.pixel(box.centre()) + vec2(0.0, drop), "label", obstacle.name))
+  }
+
+  for i, bed in survey.field.beds {
+    box = Box.of(bed.outline)
+    distance = if survey.ways[i] is some(way) {
+      ", {metres.show_micrometres(way.length)} m"
+    } else {
+      ""
+    }
+
+    above = canvas.pixel(vec2(box.centre().x, box.high.y)) - vec2(0.0, 7.0)
+    text.add(text_at(above, "label", bed.name + distance))
+  }
+
+  text
+}
+
+fn flag(pixel: Spot, sense: Sense) -> Text {
+  "<use href=\"#flag\" transform=\"translate({pair(pixel)})\" fill=\"{flag_colour(sense)}\"/>\n"
+}
+
+fn stake(canvas: Canvas, survey: Survey) -> Text {
+  at = canvas.at(survey.field.stake.at.spot())
+  "<circle transform=\"translate({at})\" r=\"4.5\" fill=\"#3b3226\" stroke=\"#fffaf0\" stroke-width=\"2\"/>\n"
+}
+
+// A bar of 1, 2 or 5 times a power of ten millimetres.
+fn scale_bar(canvas: Canvas) -> Text {
+  most = 140.0 / canvas.scale
+  power = (10.0).pow(most.log10().floor())
+  length = power * if most >= 5.0 * power { 5.0 } else if most >= 2.0 * power { 2.0 } else { 1.0 }
+  left = vec2(margin + 18.0, canvas.map_bottom() - 16.0)
+  pixels = length * canvas.scale
+  words = "{(length / 1000.0).to_fixed(6).without_trailing_zeros()} m"
+  "<path d=\"M{pair(left)}v5h{number(pixels)}v-5\" fill=\"none\" stroke=\"#fffaf0\" stroke-width=\"2\"/>\n"
+    + text_at(left + vec2(pixels / 2.0, -2.0), "label", words)
+}
+
+fn key(top: F64) -> Text {
+  swatch = "width=\"18\" height=\"14\" y=\"{top - 12.0}\" rx=\"3\""
+  "<rect x=\"{margin}\" {swatch} fill=\"{grazed_colour}\"/>\n"
+    + text_at(vec2(margin + 24.0, top), "key", "grazed")
+    + "<rect x=\"124\" {swatch} fill=\"{eaten_colour}\"/>\n"
+    + text_at(vec2(148.0, top), "key", "eaten flowers")
+    + "<path class=\"way\" d=\"M272,{top - 5.0}h16\"/>\n"
+    + text_at(vec2(294.0, top), "key", "way to the nearest bed")
+    + flag(vec2(490.0, top + 4.0), :anticlockwise)
+    + text_at(vec2(510.0, top), "key", "anticlockwise limit")
+    + flag(vec2(670.0, top + 4.0), :clockwise)
+    + text_at(vec2(690.0, top), "key", "clockwise limit")
+}
+
+pub fn draw(survey: Survey) -> Text {
+  canvas = Canvas.new(survey)
+  height = canvas.map_bottom() + footer_height
+  map = "x=\"{margin}\" y=\"{map_top}\" width=\"{map_width}\" height=\"{canvas.map_height}\""
+  flags = survey.laps.map(lap => flag(canvas.pixel(lap.limit.goat), lap.sense)).join("")
+  """
+    <svg xmlns="http://www.w3.org/2000/svg" width="{width}" height="{height}" viewBox="0 0 {width} {height}">
+    <title>{escaped(report.verdict(survey))} {escaped(report.suggestion(survey))}</title>
+    {art}<rect width="{width}" height="{height}" fill="#fffaf0"/>
+    {heading(survey)}<clipPath id="map"><rect {map} rx="12"/></clipPath>
+    <g clip-path="url(#map)">
+    <rect {map} fill="#6aa84f"/>
+    {grazed_grass(canvas, walk.grazing_moves(survey.laps))}<rect {map} fill="url(#tufts)"/>
+    {beds(canvas, survey)}
+    {obstacles(canvas, survey)}{nearest_way(canvas, survey)}{labels(canvas, survey)}
+    {flags}{scale_bar(canvas)}{stake(canvas, survey)}</g>
+    {key(height - 18.0)}</svg>
+
+    """
+}
