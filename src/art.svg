@@ -7,6 +7,13 @@ text { font: 14px "Trebuchet MS", "DejaVu Sans", sans-serif; fill: #3b3226 }
 .post { fill: #a57c4c; stroke: #4d361d; stroke-width: 1.5; stroke-linejoin: round }
 .rope { fill: none; stroke: #4a2c12; stroke-width: 2.2; stroke-linecap: round }
 .wound { fill: none; stroke: #e8590c; stroke-width: 2.8; stroke-linecap: round }
+.catch { fill: #fffaf0; stroke: #e8590c; stroke-width: 1.5 }
+.free { fill: #7a5a3a }
+.held { fill: #e8590c; stroke: #8f3200; stroke-width: .8 }
+.span { font-size: 13px; text-anchor: middle; fill: #fff }
+.lap { font-weight: bold }
+.anticlockwise { fill: #1971c2 }
+.clockwise { fill: #9c36b5 }
 .way { fill: none; stroke: #1b1464; stroke-width: 2.5; stroke-dasharray: 1 6; stroke-linecap: round }
 </style>
 <defs>

@@ -82,14 +82,19 @@ pub fn Canvas.points(self, outline: Outline) -> Text {
   outline.edges.map(edge => @at(edge.from.spot())).join(" ")
 }
 
-// The path round the ground that the rope has swept, from a move's start until the goat is at `to`.
-pub fn Canvas.swept(self, move: Move, to: Spot) -> Text {
+fn Canvas.slice_path(self, move: Move, from: Spot, to: Spot) -> Text {
   pivot = move.pivot.spot()
   radius = number(move.to.length() * @scale)
   flag = if move.from.cross(move.to) > 0.0 { 0 } else { 1 }
   rim = if move.rim is :arc { "A{radius},{radius} 0 0 {flag} " } else { "L" }
-  "M{@at(pivot)}L{@at(pivot + move.from)}{rim}{@at(pivot + to)}Z"
+  "M{@at(pivot)}L{@at(pivot + from)}{rim}{@at(pivot + to)}Z"
 }
+
+// The path round the ground that the rope has swept, from a move's start until the goat is at `to`.
+pub fn Canvas.swept(self, move: Move, to: Spot) -> Text { @slice_path(move, move.from, to) }
+
+// A path that draws nothing. It has the same commands as `swept`, or it couldn't turn into that.
+pub fn Canvas.unswept(self, move: Move) -> Text { @slice_path(move, Spot.zero(), Spot.zero()) }
 
 // Html won't take data in an animation's attributes, so the picture is built as plain text. All of
 // that data is numbers, apart from names and messages, which have to go through here.
@@ -97,3 +102,13 @@ pub fn escaped(words: Str) -> Text {
   html: Html = "{words}"
   html.xml()
 }
+
+pub fn text_at(pixel: Spot, class: Str, words: Str) -> Text {
+  """
+    <text class="{class}" x="{number(pixel.x)}" y="{number(pixel.y)}">{escaped(words)}</text>
+
+    """
+}
+
+// A guess, since the viewer chooses the font.
+pub fn fits_in(words: Str, pixels: F64) -> Bool { 8.0 * F64(words.char_count()) + 8.0 < pixels }

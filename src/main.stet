@@ -8,11 +8,14 @@ import ./picture
 import ./report
 import ./survey { Survey }
 
+type Seconds = Int where it >= 1
+
 // Shows where a tethered goat can graze, and whether the garden is safe.
 data Options {
   field: cli.FileOrDash,  // the stake, rope, obstacles and beds, or - for standard input
   out: cli.File?,         // save the picture here. Without this, it's printed
   rope: Text?,            // try this many metres of rope, in place of the field's
+  seconds: Seconds?,      // how long the animation lasts
   corners: Bool,          // list each catch and release
 }
 
@@ -67,7 +70,11 @@ fn run(options: Options) {
 
   survey = Survey.new(field)
   words = report.write(survey, lists_corners: options.corners)
-  deliver(picture.draw(survey), words, options.out) catch e {
+  deliver(
+    picture.draw(survey, options.seconds.map(whole => F64(whole))),
+    words,
+    options.out,
+  ) catch e {
     fail Failure { trouble: :lost_output, message: "{e}" }
   }
 }

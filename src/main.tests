@@ -28,6 +28,13 @@ test "saves the picture and prints the report, or prints both apart" with scenar
   })
 }
 
+test "the user can choose how long the animation lasts" with scenarios {
+  with_tool(() => {
+    expect run_command("barn.txt --seconds 12").stdout.contains(`dur="12.00s"`)
+    expect run_command("barn.txt --seconds 0").exit_code == 2
+  })
+}
+
 test "the picture never replaces the field" with scenarios {
   with_tool(() => {
     expect run_command("barn.txt -o ./barn.txt")

@@ -1,32 +1,22 @@
-// The SVG: a heading, the map of the field and a key.
+// The SVG: a heading, the map of the field, a gauge of the rope and a key.
 import vectors { vec2 }
-import ./canvas { Box, Canvas, escaped, map_top, map_width, margin, number, pair, width }
+import ./animation
+import ./canvas {
+  Box, Canvas, escaped, fits_in, map_top, map_width, margin, number, pair, text_at, width,
+}
+import ./film { Film }
 import ./garden
 import ./geometry { Sense, Spot }
 import ./metres
 import ./report
 import ./survey { Survey }
-import ./tether { Move }
-import ./walk
 
 // The styles, the patterns and the goat.
 const art: Str = embed "art.svg"
 
 const grazed_colour = "#e3d88f"
 const eaten_colour = "#e03131"
-const footer_height = 48.0
-
-table flag_colour(sense: Sense) -> Str {
-  :anticlockwise => "#1971c2"
-  :clockwise     => "#9c36b5"
-}
-
-fn text_at(pixel: Spot, class: Str, words: Str) -> Text {
-  """
-    <text class="{class}" x="{number(pixel.x)}" y="{number(pixel.y)}">{escaped(words)}</text>
-
-    """
-}
+const footer_height = 84.0
 
 fn heading(survey: Survey) -> Text {
   area = report.area(survey.square_metres)
@@ -43,12 +33,11 @@ fn heading(survey: Survey) -> Text {
 }
 
 // Each slice is stroked too, or hairlines would show between them.
-fn grazed_grass(canvas: Canvas, moves: [Move]) -> Text {
-  slices = moves.map(move => "<path d=\"{canvas.swept(move, move.to)}\"/>\n").join("")
+fn grazed_grass(canvas: Canvas, film: Film) -> Text {
   """
     <g fill="{grazed_colour}" stroke="{grazed_colour}">
     <g id="grazed" stroke-width=".9" stroke-linejoin="round">
-    {slices}</g></g>
+    {animation.grazed_slices(canvas, film)}</g></g>
 
     """
 }
@@ -92,7 +81,7 @@ fn labels(canvas: Canvas, survey: Survey) -> Text {
   for obstacle in survey.field.yard.obstacles {
     box = Box.of(obstacle.outline)
     room = box.extent() * canvas.scale
-    fits = room.y > 24.0 and room.x > 8.0 * F64(obstacle.name.char_count())
+    fits = room.y > 24.0 and fits_in(obstacle.name, room.x)
     drop = if fits { 4.0 } else { room.y / 2.0 + 16.0 }
     text.add(text_at(canvas.pixel(box.centre()) + vec2(0.0, drop), "label", obstacle.name))
   }
@@ -113,7 +102,7 @@ fn labels(canvas: Canvas, survey: Survey) -> Text {
 }
 
 fn flag(pixel: Spot, sense: Sense) -> Text {
-  "<use href=\"#flag\" transform=\"translate({pair(pixel)})\" fill=\"{flag_colour(sense)}\"/>\n"
+  "<use href=\"#flag\" transform=\"translate({pair(pixel)})\" class=\"{sense}\"/>\n"
 }
 
 fn stake(canvas: Canvas, survey: Survey) -> Text {
@@ -147,8 +136,10 @@ fn key(top: F64) -> Text {
     + text_at(vec2(690.0, top), "key", "clockwise limit")
 }
 
-pub fn draw(survey: Survey) -> Text {
+// With no `seconds`, the goat goes at its own pace.
+pub fn draw(survey: Survey, seconds: F64? = none) -> Text {
   canvas = Canvas.new(survey)
+  film = Film.new(survey.laps, canvas.scale, seconds)
   height = canvas.map_bottom() + footer_height
   map = "x=\"{margin}\" y=\"{map_top}\" width=\"{map_width}\" height=\"{canvas.map_height}\""
   flags = survey.laps.map(lap => flag(canvas.pixel(lap.limit.goat), lap.sense)).join("")
@@ -159,11 +150,11 @@ pub fn draw(survey: Survey) -> Text {
     {heading(survey)}<clipPath id="map"><rect {map} rx="12"/></clipPath>
     <g clip-path="url(#map)">
     <rect {map} fill="#6aa84f"/>
-    {grazed_grass(canvas, walk.grazing_moves(survey.laps))}<rect {map} fill="url(#tufts)"/>
+    {grazed_grass(canvas, film)}<rect {map} fill="url(#tufts)"/>
     {beds(canvas, survey)}
     {obstacles(canvas, survey)}{nearest_way(canvas, survey)}{labels(canvas, survey)}
     {flags}{scale_bar(canvas)}{stake(canvas, survey)}</g>
-    {key(height - 18.0)}</svg>
+    {animation.rope_and_goat(canvas, film, survey.field)}{key(height - 18.0)}</svg>
 
     """
 }

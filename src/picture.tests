@@ -1,5 +1,6 @@
 import ./field { Field }
 import ./model
+import ./walk
 
 fn drawn(text: Str) -> Text { draw(Survey.new(Field.read(text))) }
 
