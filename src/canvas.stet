@@ -27,7 +27,9 @@ pub fn Box.around(spots: [Spot]) -> Box {
   box
 }
 
-pub fn Box.of(outline: Outline) -> Box { Box.around(outline.edges.map(edge => edge.from.spot())) }
+pub fn Box.of(outline: Outline) -> Box {
+  Box { low: outline.bounds.low.spot(), high: outline.bounds.high.spot() }
+}
 
 pub fn Box.centre(self) -> Spot { @low.mix(@high, 0.5) }
 

@@ -17,8 +17,33 @@ pub fn Edge.crosses(self, other: Edge) -> Bool {
   @side_of(other.from) * @side_of(other.to) < 0 and other.side_of(@from) * other.side_of(@to) < 0
 }
 
+// The smallest upright box around some points.
+pub data Bounds { low: Point, high: Point }
+
+fn Bounds.around(points: [Point]) -> Bounds {
+  var low = points[0], high = points[0]
+  for point in points {
+    low = Point { x: min(low.x, point.x), y: min(low.y, point.y) }
+    high = Point { x: max(high.x, point.x), y: max(high.y, point.y) }
+  }
+
+  Bounds { low, high }
+}
+
+// Whether the edge stays right outside the box, without even touching it.
+pub fn Edge.misses(self, bounds: Bounds) -> Bool {
+  (low, high) = (bounds.low, bounds.high)
+  if max(@from.x, @to.x) < low.x or min(@from.x, @to.x) > high.x { return true }
+  if max(@from.y, @to.y) < low.y or min(@from.y, @to.y) > high.y { return true }
+  sides = @side_of(low)
+    + @side_of(Point { x: low.x, y: high.y })
+    + @side_of(high)
+    + @side_of(Point { x: high.x, y: low.y })
+  sides.abs() == 4
+}
+
 // A polygon that neither crosses nor touches itself. Its edges run anticlockwise.
-pub type Outline { pub readonly edges: List<Edge> }
+pub type Outline { pub readonly edges: List<Edge>, pub readonly bounds: Bounds }
 
 pub table Flaw   | message: Str {
   too_few_points | "an outline needs at least three different points"
@@ -58,9 +83,8 @@ pub fn Outline.through(take points: List<Point>) -> Outline {
 
   edges = edges_through(points)
   if is_tangled(edges) { fail Flaw.tangled }
-  Outline {
-    edges: if runs_anticlockwise(edges) { edges } else { edges_through(points.reversed()) },
-  }
+  if not runs_anticlockwise(edges) { points.reverse() }
+  Outline { edges: edges_through(points), bounds: Bounds.around(points) }
 }
 
 // Each count is a multiple of 4, so a stake can stand exactly on the north, south, east or west.

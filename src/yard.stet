@@ -106,10 +106,13 @@ pub fn Yard.is_clear(self, from: Anchor, to: Anchor) -> Bool {
 
   span = Edge { from: from.at, to: to.at }
   var contacts = List<Contact>()
-  for wall in @walls {
-    if span.side_of(wall.from) * span.side_of(wall.to) > 0 { continue }
-    if span.crosses(wall) { return false }
-    if contact(span, wall) is some(found) and found.end > 0 and found.start < along.dot(along) {
+  for obstacle in @obstacles {
+    if span.misses(obstacle.outline.bounds) { continue }
+    for wall in obstacle.outline.edges {
+      if span.side_of(wall.from) * span.side_of(wall.to) > 0 { continue }
+      if span.crosses(wall) { return false }
+      found = contact(span, wall) else continue
+      if found.end <= 0 or found.start >= along.dot(along) { continue }
       if contacts.any(other => found.faces(other)) { return false }
       contacts.push(found)
     }
