@@ -11,3 +11,17 @@
 4. The suggested length is shorter than the shortest way around obstacles to any bed.
 5. The garden is called safe only if the goat can't touch a bed.
 6. The shaded grass is all that the goat can reach, and no more.
+
+## Other rules
+- On each lap, the goat winds to its limit from the first corner that the rope catches on. At other corners it turns back once what's ahead is nearer by another way.
+- It also turns back once the rope is on 5,000 corners, and the report says so. That changes neither the grazed area nor the verdict.
+- With open ground all round the stake, each lap starts due east. Otherwise it starts along a wall.
+- The rope may brush a corner or lie along a wall. Of corners in a row, it winds on the farthest. The goat steps over its own rope and the stake, and beds don't catch the rope.
+- A post is a polygon of 8 to 64 sides, by its size, with its corners on the circle.
+- A stake is refused inside an obstacle, and at a point where obstacles meet with open ground on two sides.
+- A bed that the goat can just touch is in reach, even one that's drawn inside a building and shares its wall.
+- The suggested rope is the most whole centimetres that leave 5 mm to spare, and may be longer than the present one. If that's under a centimetre, the advice is to move the stake. If no bed can be reached, any rope will do.
+- The area includes any beds that are eaten, and is given to five figures.
+- The map leaves out beds and obstacles that are far from the grazed ground. The report has every bed.
+- The animation loops, and lasts at most 75 seconds unless `--seconds` says otherwise. A viewer that can't animate shows its end.
+- The picture is never saved over the field's file.
