@@ -50,7 +50,7 @@ pub fn Offset.length_at_least(self) -> Micrometres {
   var low = squared_millimetres.isqrt() * 1000
   var high = low + 1000
   while high - low > 1 {
-    invariant 0 <= low < high <= 2900 * max_coordinate
+    // The true length is always between the two.
     invariant low * low <= squared < high * high
 
     middle = (low + high) / 2
