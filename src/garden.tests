@@ -27,6 +27,16 @@ test "a bed is safe behind walls that only touch, but not behind a gap of a mill
   expect advice_for(pen + "building: 5,1.001 6,1.001 6,5 1,5 1,4 5,4") == :rope(5390)
 }
 
+test "a gap of half a millimetre between a round post and a wall lets the goat out" {
+  pen = """
+    stake: -1,0.5
+    post: 0,0 radius 0.09
+    building: -0.09,0 -2,0 -2,2.128 1,-0.872 1,3 -3,3 -3,-1
+    bed: 0,-2 1,-2 0,-3
+    """
+  expect advice_for(pen) == :rope(3210)
+}
+
 test "no rope spares a bed that the stake is in, or right beside" {
   expect advice_for("bed: 0,0 4,0 4,4 0,4\nstake: " + each("1,1", "0,0", "2,0", "2,-0.014"))
     == :move_the_stake

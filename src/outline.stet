@@ -1,6 +1,7 @@
 // The outline of a building, a post or a bed.
 import math { tau }
 import ./geometry { Coordinate, Point }
+import ./metres { Length }
 
 // One side of an outline. The inside is on its left.
 pub data Edge { from: Point, to: Point }
@@ -77,6 +78,10 @@ fn runs_anticlockwise(edges: [Edge]) -> Bool {
 
 // The points may go round either way, and the last may repeat the first.
 pub fn Outline.through(take points: List<Point>) -> Outline {
+  claim if succeeds {
+    every edge in result.edges { (old points).has(edge.from) and (old points).has(edge.to) }
+  }
+
   points.dedup()
   if points.size > 1 and points.first() == points.last() { points.truncate(points.size - 1) }
   if points.size < 3 { fail Flaw.too_few_points }
@@ -95,22 +100,44 @@ table sides_for(radius: Int) -> Int {
   else       => 64
 }
 
-fn nearest_coordinate(millimetres: F64) -> Coordinate {
-  whole = millimetres.round().to_int() else fail Flaw.out_of_range
-  Coordinate.of(whole) else fail Flaw.out_of_range
+pub spec fn is_in_circle(point: Point, centre: Point, radius: Int) -> Bool {
+  (x, y) = (point.x - centre.x, point.y - centre.y)
+  x * x + y * y <= radius * radius
 }
 
-// A regular polygon whose corners are on the circle, to the nearest millimetre.
-pub fn Outline.round(centre: Point, radius: Int) -> Outline {
-  require radius > 0
+fn rounded(millimetres: F64) -> Int {
+  millimetres.round().to_int() else panic("it's no more than a radius")
+}
+
+fn coordinate(millimetres: Int) -> Coordinate {
+  Coordinate.of(millimetres) else fail Flaw.out_of_range
+}
+
+// A point of the grid that's on the circle at this angle, or under a millimetre inside it.
+fn point_on_circle(centre: Point, radius: Length, angle: F64) -> Point {
+  claim if succeeds { is_in_circle(result, centre, radius) }
+
+  var x = rounded(F64(radius) * angle.cos()), y = rounded(F64(radius) * angle.sin())
+  while x * x + y * y > radius * radius {
+    if x.abs() > y.abs() { x -= x.sign() } else { y -= y.sign() }
+  }
+
+  Point { x: coordinate(centre.x + x), y: coordinate(centre.y + y) }
+}
+
+// A regular polygon whose corners are on the circle, as nearly as the grid allows.
+pub fn Outline.round(centre: Point, radius: Length) -> Outline {
+  // A corner that stuck out of the true circle could bar a way that the goat really has.
+  claim if succeeds {
+    every edge in result.edges {
+      is_in_circle(edge.from, centre, radius) and is_in_circle(edge.to, centre, radius)
+    }
+  }
 
   sides = sides_for(radius)
   var points = List<Point>()
   for side in 0..sides {
-    angle = tau * F64(side) / F64(sides)
-    x = nearest_coordinate(F64(centre.x) + F64(radius) * angle.cos())
-    y = nearest_coordinate(F64(centre.y) + F64(radius) * angle.sin())
-    points.push(Point { x, y })
+    points.push(point_on_circle(centre, radius, tau * F64(side) / F64(sides)))
   }
 
   Outline.through(points)

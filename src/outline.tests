@@ -33,3 +33,14 @@ test "a post of any size has a corner due east of its centre" {
 
   expect Outline.round(Point { x: 1_000_000_000, y: 0 }, 1) fails :out_of_range
 }
+
+test "a post's outline falls short of its circle by no more than 11 mm and 0.13% of its radius" {
+  centre = Point { x: 0, y: 0 }
+  for radius in List.filled_by(2100, i => i + 1) + [9999, 1_234_567, 1_000_000_000] {
+    for edge in Outline.round(centre, radius).edges {
+      (from, to) = (edge.from.spot(), edge.to.spot())
+      expect F64(radius) - from.length() < 1.0
+      expect F64(radius) - from.cross(to) / (to - from).length() < 11.0 + 0.0013 * F64(radius)
+    }
+  }
+}
