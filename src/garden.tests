@@ -1,3 +1,5 @@
+import math { pi }
+import ./circles { Grove }
 import ./model { Convex, World, hair, slack }
 
 fn lengths(text: Str) -> List<Size?> {
@@ -90,4 +92,23 @@ test "each way is one that a goat could take, and ends at its bed" (seed: u32) {
     expect (length - F64(way.length) / 1000.0).abs() < 0.1
     expect world.beside(end).any(near => world.distance_by(stops, near) < length + slack)
   }
+}
+
+test "the way round a silo is a little under two tangents and an arc" {
+  silo = "stake: -10,0\npost: 0,0 radius 5\nbed: 10,0 20,-0.1 20,0.1"
+  exact = (2.0 * (75.0).sqrt() + 5.0 * pi / 3.0) * 1e6
+  expect lengths(silo)[0] is some(length) and exact - 10_000.0 < F64(length) <= exact
+}
+
+test "the suggested rope and the verdict hold for the true circles" (seed: u32) {
+  grove = Grove.random(seed)
+  to_beds = ways(grove.field)
+  way = to_beds[0] else panic("nothing in a grove is walled off")
+  var nearest = grove.distance_to(way.route[way.route.size - 1])
+  for spot in border_spots(grove.bed) { nearest = min(nearest, grove.distance_to(spot)) }
+
+  // Polygons never make the way longer, and make it only a little shorter.
+  expect nearest - 20.0 < F64(way.length) / 1000.0 <= nearest + 1e-6
+  expect advice(to_beds) is :rope(millimetres) and F64(millimetres + 5) <= nearest + 1e-6
+  expect not is_safe(to_beds, nearest.ceil().to_int(1, 99_000) else panic("a grove is small"))
 }
