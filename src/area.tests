@@ -1,5 +1,6 @@
-import math { pi }
+import math { pi, tau }
 import ./field { Field }
+import ./model { Stop, World, direction, hair }
 import ./walk
 
 fn is_about(text: Str, expected: F64, error: F64 = 1e-5) -> Bool {
@@ -31,4 +32,95 @@ test "the silo puzzle: half a circle, and two involutes" {
 test "a goat that's walled in grazes just its pen" {
   pen = "building: 0,0 5,0 5,1 1,1 1,4 0,4\nbuilding: 5,1 6,1 6,5 1,5 1,4 5,4"
   expect is_about("stake: 2,2\nrope: 50\n" + pen, 12.0)
+}
+
+// The model's area comes from the border of the ground in reach, by Green's theorem. That border is
+// made of walls and of circles about the stops, which are cut up wherever two of them meet.
+data Wall { solid: Int, from: Spot, along: Spot, length: F64, outward: Spot }
+data Border { world: read World, stops: List<Stop>, walls: List<Wall>, rope: F64 }
+
+fn pieces(cuts: [F64], end: F64) -> List<(F64, F64)> {
+  var ends = cuts.filter(cut => 0.0 < cut < end) + [0.0, end]
+  ends.sort_by(cut => cut)
+  ends.dedup()
+  List.filled_by(ends.size - 1, i => (ends[i], ends[i + 1]))
+}
+
+fn Border.share_of_wall(self, wall: Wall) -> F64 {
+  var cuts =
+    @walls.map(other => other.outward.dot(other.from - wall.from) / other.outward.dot(wall.along))
+  for stop in @stops {
+    (offset, radius) = (stop.at - wall.from, @rope - stop.distance)
+    half_chord = max(radius * radius - wall.outward.dot(offset).powi(2), 0.0).sqrt()
+    cuts.extend([wall.along.dot(offset) - half_chord, wall.along.dot(offset) + half_chord])
+  }
+
+  pieces(cuts, wall.length).sum(((start, end)) => {
+    middle = wall.from + wall.along * ((start + end) / 2.0)
+    (inside, outside) = (middle - wall.outward * hair, middle + wall.outward * (2.0 * hair))
+    is_counted = @world.solids[..wall.solid].any(solid => solid.meets(inside, inside, 0.0))
+    last = @stops[@world.last_stop(@stops, outside).0 else return 0.0]
+    if is_counted or last.distance + (middle - last.at).length() >= @rope { return 0.0 }
+    wall.along.cross(middle - @stops[0].at) * (end - start) / 2.0
+  })
+}
+
+// The two angles at which a circle of radius 1 is `reach` along `way` from its centre.
+fn angles_at(way: Spot, reach: F64) -> [F64; 2] {
+  (middle, spread) = (way.y.atan2(way.x), reach.clamp(-1.0, 1.0).acos())
+  [(middle - spread + tau) % tau, (middle + spread + tau) % tau]
+}
+
+fn Border.share_of_circle(self, index: Int) -> F64 {
+  (centre, radius) = (@stops[index].at, @rope - @stops[index].distance)
+  var cuts = List<F64>()
+  for wall in @walls {
+    cuts.extend(angles_at(wall.outward, wall.outward.dot(wall.from - centre) / radius))
+  }
+
+  for other in @stops {
+    apart = other.at - centre
+    reach = radius * radius + apart.length_squared() - (@rope - other.distance).powi(2)
+    cuts.extend(angles_at(apart, reach / (2.0 * radius * apart.length())))
+  }
+
+  pieces(cuts, tau).sum(((start, end)) => {
+    outward = direction((start + end) / 2.0)
+    middle = centre + outward * radius
+
+    // A circle that just brushes a wall runs within a hair of it for several millimetres.
+    (last, _) = @world.last_stop(@stops, middle - outward * (2.0 * hair))
+    if last != index or not @world.is_clear(middle, middle, 0.0) { return 0.0 }
+    chord = (direction(end) - direction(start)) * radius
+    (radius * radius * (end - start) + (centre - @stops[0].at).cross(chord)) / 2.0
+  })
+}
+
+fn model_area(world: World) -> F64 {
+  var walls = List<Wall>()
+  for solid, shape in world.solids {
+    for side, from in shape.points {
+      length = (shape.points[(side + 1) % shape.points.size] - from).length()
+      outward = shape.outward(side)
+      walls.push(Wall { solid, from, along: outward.perpendicular(), length, outward })
+    }
+  }
+
+  rope = F64(world.field.rope)
+  stops = world.stops().filter(stop => stop.distance < rope)
+  border = Border { world, stops, walls, rope }
+  circles = List.filled_by(border.stops.size, i => border.share_of_circle(i))
+  (circles.sum() + border.walls.sum(wall => border.share_of_wall(wall))) / 1e6
+}
+
+fn error_in(world: World) -> F64 {
+  (swept_by(walk.grazing_moves(walk.laps(world.field))) / model_area(world) - 1.0).abs()
+}
+
+test "the area of a random field matches the model's to five figures" (seed: u32) {
+  expect error_in(World.random(seed)) < 1e-5
+}
+
+test "the area is right where the rope's end just brushes a wall" {
+  expect error_in(World.random(5493)) < 1e-5
 }

@@ -90,8 +90,8 @@ fn square(x: Int, y: Int, half: Int) -> (Text, Convex) {
   (text, Convex { points: corners.map(((east, north)) => vec2(F64(east), F64(north))) })
 }
 
-// Each thing has a plot of its own. Five are nearly in a row, with the stake and the bed at its ends,
-// so that even a thin post is often in the way.
+// Each thing has a plot of its own. Five are nearly in a row, with the stake and the bed at its
+// ends, so that even a thin post is often in the way.
 pub fn Grove.random(seed: u32) -> Grove {
   var rng = random.new(seed), posts = List<Circle>(), sheds = List<Convex>()
   var step = [[-6100, 6100][rng.below(2)], rng.below(12_201) - 6100]

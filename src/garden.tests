@@ -90,7 +90,8 @@ test "each way is one that a goat could take, and ends at its bed" (seed: u32) {
     }
 
     expect (length - F64(way.length) / 1000.0).abs() < 0.1
-    expect world.beside(end).any(near => world.distance_by(stops, near) < length + slack)
+    expect world.beside(end)
+      .any(near => world.distance_by(stops, near) < length + (near - end).length() + slack)
   }
 }
 

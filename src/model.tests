@@ -1,7 +1,8 @@
 // Random fields, and a slow model of them that shares no geometry with the program.
 //
 // The model knows only convex solids, and has no cases for brushing or touching. It makes each
-// solid a hair larger, which closes the gap between two that touch, and goes round that.
+// solid a hair larger, which closes the gap between two that touch, and looks round that. Lengths
+// are measured between the true corners.
 import math { tau }
 import random
 import vectors { Vec2, vec2 }
@@ -15,7 +16,7 @@ pub const hair = 0.002
 // Its points run anticlockwise.
 pub data Convex { points: List<Spot> }
 
-fn Convex.outward(self, side: Int) -> Spot {
+pub fn Convex.outward(self, side: Int) -> Spot {
   along = @points[(side + 1) % @points.size] - @points[side]
   vec2(along.y, -along.x) / along.length()
 }
@@ -40,15 +41,19 @@ pub fn World.is_clear(self, a: Spot, b: Spot, margin: F64 = hair) -> Bool {
   not @solids.any(solid => solid.meets(a, b, margin))
 }
 
-// The spots of open ground on a tiny circle around this one, which may be on a wall.
+// Spots of open ground within half a millimetre of this one, which may be on a wall. They're as
+// near as there's room for.
 pub fn World.beside(self, spot: Spot) -> List<Spot> {
-  around = List.filled_by(500, i => {
-    angle = tau * F64(i) / 500.0
-    spot + vec2(angle.cos(), angle.sin()) * 0.5
-  })
+  for radius in [0.005, 0.05, 0.5] {
+    around = List.filled_by(500, i => spot + direction(tau * F64(i) / 500.0) * radius)
+    open = around.filter(near => @is_clear(near, near, 1.5 * hair))
+    if not open.is_empty() { return open }
+  }
 
-  around.filter(near => @is_clear(near, near, 1.5 * hair))
+  []
 }
+
+pub fn direction(angle: F64) -> Spot { vec2(angle.cos(), angle.sin()) }
 
 fn convex(metres: [(Int, Int)]) -> Convex {
   Convex { points: metres.map(((x, y)) => vec2(F64(x), F64(y)) * 1000.0) }
@@ -128,25 +133,30 @@ pub fn is_in_slice(spot: Spot, from: Spot, to: Spot, is_arc: Bool) -> Bool {
     }
 }
 
-// Spots that a route may bend at, and how far each is from the stake.
-pub fn World.stops(self) -> List<(Spot, F64)> {
-  var stops: List<(Spot, F64)> = [(@beside(@field.stake.at.spot())[0], 0.0)]
+// A spot that a route may bend at. What's clear from there is judged from `eye`, just outside it.
+pub data Stop { at: Spot, eye: Spot, distance: F64 = F64.infinity() }
+
+pub fn World.stops(self) -> List<Stop> {
+  stake = @field.stake.at.spot()
+  var stops: List<Stop> = [Stop { at: stake, eye: @beside(stake)[0], distance: 0.0 }]
   for solid in @solids {
     for side, point in solid.points {
       (a, b) =
         (solid.outward(side), solid.outward((side + solid.points.size - 1) % solid.points.size))
-      stops.push((point + (a + b) * (2.0 * hair / (1.0 + a.dot(b))), F64.infinity()))
+      stops.push(Stop { at: point, eye: point + (a + b) * (2.0 * hair / (1.0 + a.dot(b))) })
     }
   }
 
   var is_improving = true
   while is_improving {
     is_improving = false
-    for i in 0..stops.size {
-      distance = @distance_by(stops, stops[i].0)
-      if distance < stops[i].1 - 1e-6 {
-        stops[i].1 = distance
-        is_improving = true
+    for to in 0..stops.size {
+      for from in 0..stops.size {
+        distance = stops[from].distance + (stops[to].at - stops[from].at).length()
+        if distance < stops[to].distance - 1e-9 and @is_clear(stops[from].eye, stops[to].eye) {
+          stops[to].distance = distance
+          is_improving = true
+        }
       }
     }
   }
@@ -154,15 +164,21 @@ pub fn World.stops(self) -> List<(Spot, F64)> {
   stops
 }
 
-// The length of the shortest way from the stake, to within `slack`. It's infinite if there's none.
-pub fn World.distance_by(self, stops: [(Spot, F64)], spot: Spot) -> F64 {
-  var best = F64.infinity()
-  for (stop, so_far) in stops {
-    total = so_far + (spot - stop).length()
-    if total < best and @is_clear(stop, spot) { best = total }
+// The stop that the shortest way to a spot comes from, and that way's length. The first wins a tie.
+pub fn World.last_stop(self, stops: [Stop], spot: Spot) -> (Int?, F64) {
+  var last: Int? = none, best = F64.infinity()
+  for i, stop in stops {
+    total = stop.distance + (spot - stop.at).length()
+    if total < best - 1e-10 and @is_clear(stop.eye, spot) {
+      last = i
+      best = total
+    }
   }
 
-  best
+  (last, best)
 }
 
-pub const slack = 3.0
+// The length of the shortest way from the stake, to within `slack`. It's infinite if there's none.
+pub fn World.distance_by(self, stops: [Stop], spot: Spot) -> F64 { @last_stop(stops, spot).1 }
+
+pub const slack = 0.01

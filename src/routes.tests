@@ -20,7 +20,7 @@ test "the distance to each corner matches the model's" (seed: u32) {
       anchor.open.from.vector().normalize_or_zero() + anchor.open.to.vector().normalize_or_zero()
     expected = world.distance_by(stops, anchor.at.spot() - inward.normalize_or_zero() * 0.5)
     if routes.distances[i] is some(found) {
-      expect (F64(found) / 1000.0 - expected).abs() < slack
+      expect (F64(found) / 1000.0 - expected).abs() < 0.5 + slack
     } else {
       expect expected == F64.infinity()
     }
