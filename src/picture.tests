@@ -1,7 +1,7 @@
 import random
 import ./field { Field }
 import ./model { World }
-import ./viewer { Svg, depth_in }
+import ./viewer { Element, Svg, Value, depth_in }
 import ./walk
 
 fn drawn(text: Str) -> Text { draw(Survey.new(Field.read(text))) }
@@ -95,5 +95,189 @@ test "the shading starts from nothing, spreads behind the rope, and ends as the 
     (last, still) = (path.value("d", 0.95), path.value("d"))
     expect last.letters == still.letters
     for i, expected in still.numbers { expect (last.numbers[i] - expected).abs() < rounding }
+  }
+}
+
+fn Shown.report(self) -> Text { report.write(@survey, lists_corners: false) }
+
+// The rest of the report's line that starts with these words.
+fn Shown.reported(self, start: Str) -> Text {
+  for line in @report().lines() {
+    if line.strip_prefix(start) is some(rest) { return rest }
+  }
+
+  panic("the report has no such line")
+}
+
+// What's drawn in the key beside these words.
+fn Shown.swatch(self, words: Str) -> Element {
+  index = @svg.elements.find_where(element => element.text == words) else panic("it's in the key")
+  @svg.elements[index - 1]
+}
+
+fn Shown.is_outline(self, polygon: Element, corners: [Spot]) -> Bool {
+  pixels = polygon.value("points").points()
+  pixels.size == corners.size and every i, corner in corners { is_near(pixels[i], @pixel(corner)) }
+}
+
+fn length_of(line: [Spot]) -> F64 {
+  List.filled_by(line.size - 1, i => (line[i + 1] - line[i]).length()).sum()
+}
+
+fn hue(colour: Str) -> Str {
+  (red, green, blue) = (colour[1..3], colour[3..5], colour[5..7])
+  if red > green and red > blue { "red" } else if green > blue { "green" } else { "blue" }
+}
+
+test "the heading has the report's area, advice and verdict, in red or green" (seed: u32) {
+  shown = Shown.new(World.random(seed).field)
+  (summary, badge) = (shown.svg.only("class", "summary").text, shown.svg.only("class", "badge"))
+  (figures, some(advice)) = summary.cut_text("m². ") else panic("the summary has an area")
+  [_, rope, _, _, _, _, _, _, _, area] = figures.words().list()[..] else panic("it's reworded")
+  expect shown.reported("The goat is on {rope} m of rope").ends_with(" about {area} m².")
+  expect shown.report().ends_with("\n{badge.text} {advice}\n")
+  expect shown.svg.elements.any(title => title.text == "{badge.text} {advice}")
+
+  is_eaten = shown.report().contains("IN REACH")
+  expect is_eaten == (badge.text == "The garden is not safe.")
+  expect hue(shown.svg.elements[badge.index - 1].get("fill"))
+    == if is_eaten { "red" } else { "green" }
+}
+
+test "each bed is drawn with its reported distance, and stained just if it's in reach" (seed: u32) {
+  world = World.random(seed)
+  shown = Shown.new(world.field)
+  polygons = shown.svg.children("beds")
+  expect polygons.size == world.beds.size
+
+  var in_reach = List<Text>()
+  for i, bed in world.beds {
+    expect shown.is_outline(polygons[i], bed.points)
+    status = shown.reported("bed {i + 1}: ")
+    if status.starts_with("IN REACH") { in_reach.push(polygons[i].get("points")) }
+
+    distance = status.cut_text(" from").0.cut(',').1
+    words = if distance is some(away) { "bed {i + 1},{away}" } else { "bed {i + 1}" }
+    box = Box.around(bed.points)
+    expect shown.svg.all("class", "label").first_where(label => label.text == words) is some(found)
+      and is_near(found.place(), shown.pixel(vec2(box.centre().x, box.high.y)), 10.0)
+  }
+
+  expect shown.svg.children("in-reach").map(polygon => polygon.get("points")) == in_reach
+}
+
+test "the grazed grass and the stain have the key's colours, and lie over what they cover" {
+  shown = Shown.new(Field.read("stake: 0,0\nrope: 6\nbed: 5,-1 6,-1 6,1 5,1"))
+  (grazed, stain) = (shown.svg.only("id", "grazed"), shown.svg.only("href", "#grazed"))
+  expect grazed.parent is some(group)
+    and shown.svg.elements[group].get("fill") == shown.swatch("grazed").get("fill")
+  expect stain.get("fill") == shown.swatch("eaten flowers").get("fill")
+  expect hue(stain.get("fill")) == "red" and stain.get("clip-path") == "url(#in-reach)"
+
+  // A colour on the slices themselves would override the stain's.
+  expect grazed.get("fill") == ""
+  expect grazed.index < shown.svg.only("id", "beds").index < stain.index
+}
+
+test "the dotted way goes to the nearest bed, and is as long as the report says" (seed: u32) {
+  world = World.random(seed)
+  shown = Shown.new(world.field)
+  distances = List.filled_by(world.beds.size, i => {
+    Value.read(shown.reported("bed {i + 1}: ").trim_suffix(".")).numbers.first() else F64.infinity()
+  })
+
+  nearest = distances.min_by(distance => distance) else F64.infinity()
+  lines = shown.svg.all("class", "way").filter(element => element.name == "polyline")
+  expect lines.size == if nearest == F64.infinity() { 0 } else { 1 }
+  for line in lines {
+    way = line.value("points").points()
+    expect way[0] == shown.stake
+    expect (length_of(way) - nearest * 1000.0 * shown.scale).abs()
+      < 5.0 * shown.scale + F64(way.size) * rounding
+    expect any i, bed in world.beds {
+      distances[i] == nearest
+        and depth_in(bed.points.map(spot => shown.pixel(spot)), way[way.size - 1]) > -rounding
+    }
+  }
+}
+
+test "each flag stands at the limit that's reported for its lap" (seed: u32) {
+  shown = Shown.new(World.random(seed).field)
+  for sense in Sense.all {
+    [on_map, in_key] = shown.svg.all("class", sense.name)[..] else panic("each lap has two flags")
+    expect in_key.index == shown.swatch("{sense} limit").index
+    (_, some(place)) = shown.reported("Going {sense}, ").cut_text(" at ") else continue
+    limit = shown.pixel(Value.read(place.trim_suffix(".")).points()[0] * 1000.0)
+
+    // The report rounds each coordinate to a centimetre.
+    expect is_near(on_map.value("transform").points()[0], limit, 7.1 * shown.scale + rounding)
+  }
+}
+
+test "each obstacle is drawn where it stands" (seed: u32) {
+  field = World.random(seed).field
+  shown = Shown.new(field)
+  polygons = shown.svg.elements.filter(element => element.get("class") is "building" | "post")
+  expect polygons.size == field.yard.obstacles.size
+  for i, obstacle in field.yard.obstacles {
+    expect shown.is_outline(polygons[i], obstacle.outline.edges.map(edge => edge.from.spot()))
+  }
+}
+
+test "the scale bar measures the rope that's drawn" (rope: metres.Length) {
+  svg = Shown.new(Field.read("stake: 3,4\nrope: {metres.show(rope)}")).svg
+  bar = svg.elements.first_where(path => path.get("d").ends_with("v-5")) else panic("there's a bar")
+  pixels = bar.value("d").numbers[3]
+  stated = Value.read(svg.elements[bar.index + 1].text)
+  expect stated.letters == "m" and 50.0 < pixels < 150.0
+
+  drawn_rope = length_of(svg.only("id", "free-end").value("points").points())
+  expect (drawn_rope / F64(rope) * stated.numbers[0] * 1000.0 - pixels).abs() < rounding
+}
+
+// The still picture, and moments all through the film.
+fn moments() -> List<F64?> {
+  List<F64?>.filled_by(40, i => (F64(i) + 0.37) / 40.0) + [none]
+}
+
+test "the rope runs unbroken from the stake to the goat, and the gauge measures it" (seed: u32) {
+  shown = Shown.new(World.random(seed).field)
+  svg = shown.svg
+  goat = svg.elements[svg.only("href", "#goat").parent else panic("the goat is in a group")]
+  gauge = svg.only("class", "free")
+  rope = F64(shown.survey.field.rope) * shown.scale
+  on_map = rope / gauge.number("width")
+  for time in moments() {
+    var end = shown.stake, left = gauge.number("x")
+    bars = svg.visible("held", time)
+
+    // Spans are written in the order of their release.
+    for i, wound in reverse svg.visible("wound", time) {
+      span = wound.value("points").points()
+      expect span[0] == end and (bars[i].number("x") - left).abs() < rounding
+      expect (bars[i].number("width") * on_map - length_of(span)).abs() < rounding + 0.05 * on_map
+      end = span[1]
+      left = bars[i].number("x") + bars[i].number("width")
+    }
+
+    free_end = svg.only("id", "free-end").value("points", time).points()
+    expect free_end[0] == end and is_near(goat.value("transform", time).points()[0], free_end[1])
+    expect (left - gauge.number("x") - 0.1) * on_map + length_of(free_end) < rope + rounding
+  }
+}
+
+test "each lap's caption says which way the goat is going" {
+  shown = Shown.new(Field.read("stake: 0,0\nrope: 5"))
+  free_end = shown.svg.only("id", "free-end")
+  for tick in 10..89 {
+    time = F64(tick) / 100.0
+    before = free_end.value("points", time).points()[1]
+    after = free_end.value("points", time + 1e-4).points()[1]
+
+    // The page's y runs down.
+    is_clockwise = (before - shown.stake).cross(after - shown.stake) > 0.0
+    expect shown.svg.visible("lap clockwise", time).any(lap => lap.text == "clockwise")
+      == is_clockwise
+    expect shown.svg.visible("lap anticlockwise", time).is_empty() == is_clockwise
   }
 }

@@ -55,6 +55,10 @@ pub fn Element.value(self, attribute: Str, time: F64? = none) -> Value {
   Value.read(@get(attribute))
 }
 
+pub fn Element.number(self, attribute: Str) -> F64 { @value(attribute).numbers[0] }
+
+pub fn Element.place(self) -> Spot { vec2(@number("x"), @number("y")) }
+
 // A browser ignores an animation whose times are amiss, and says nothing.
 fn Element.animation(self) -> Animation {
   times = Value.read(@get("keyTimes")).numbers
@@ -70,7 +74,7 @@ pub data Svg { elements: List<Element> }
 pub fn Svg.read(source: Str) -> Svg {
   var elements = List<Element>(), open = List<Int>()
   for piece in source.split('<') {
-    (tag, some(text)) = piece.cut('>') else continue
+    (tag, some(content)) = piece.cut('>') else continue
     if tag.strip_prefix("/") is some(closed) {
       expect open.pop() is some(index) and elements[index].name == closed
       continue
@@ -81,6 +85,7 @@ pub fn Svg.read(source: Str) -> Svg {
     var attributes = Map<Text, Text>()
     for i in 1..parts.size by 2 { attributes[parts[i - 1].trim().trim_suffix("=")] = parts[i] }
 
+    text = content.replace("&#39;", "'")
     element = Element { index: elements.size, parent: open.last(), name, attributes, text }
     if name.starts_with("animate") and element.parent is some(parent) {
       elements[parent].animations[element.get("attributeName")] = element.animation()
@@ -110,6 +115,12 @@ pub fn Svg.only(self, attribute: Str, value: Str) -> Element {
 pub fn Svg.children(self, id: Str) -> List<Element> {
   parent = @only("id", id).index
   @elements.filter(element => element.parent == parent)
+}
+
+pub fn Svg.visible(self, class: Str, time: F64?) -> List<Element> {
+  @all("class", class).filter(element => {
+    element.parent is some(group) and @elements[group].value("visibility", time).letters != "hidden"
+  })
 }
 
 // Spots along an arc. Its flags choose one of two circles through its ends, and a way round that.
