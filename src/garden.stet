@@ -61,6 +61,10 @@ fn micrometres(spot: Spot) -> Size {
 data Approach { anchor: Size, so_far: Int, at_least: Int, farthest: F64 }
 
 fn approaches(routes: Routes, bed: Outline) -> List<Approach> {
+  claim every approach in result {
+    approach.anchor < routes.distances.size and routes.distances[approach.anchor] == approach.so_far
+  }
+
   var found = List<Approach>()
   for anchor, distance in routes.distances {
     so_far = distance else continue
@@ -78,6 +82,8 @@ fn approaches(routes: Routes, bed: Outline) -> List<Approach> {
 
 // None if the bed is walled off from the stake.
 fn way_to(bed: Outline, routes: Routes, yard: Yard) -> Way? {
+  proved require routes.are_for(yard, routes.anchors[0])
+
   stake = routes.anchors[0].at
   if bed.surrounds(stake) { return Way { length: 0, route: [stake.spot()] } }
 
@@ -93,7 +99,7 @@ fn way_to(bed: Outline, routes: Routes, yard: Yard) -> Way? {
     last_span = nearest_in_view(yard, anchor, bed, radius + 1.0) else continue
     length = approach.so_far + micrometres(last_span)
     if best is some(way) and way.length <= length { continue }
-    corners = routes.points_to(approach.anchor).map(point => point.spot())
+    corners = routes.route_to(approach.anchor, yard).map(corner => corner.at.spot())
     best = Way { length, route: corners + [anchor.at.spot() + last_span] }
   }
 

@@ -6,7 +6,8 @@ test "the way to a far corner goes round the nearer side" {
   field = Field.read("stake: 2,0\nrope: 1\nbuilding: 0,0 6,0 6,4 3,8 0,4")
   routes = Routes.new(field.yard, field.stake)
   expect routes.distances[4] == 11_000_000
-  expect routes.points_to(4).map(metres.show_point) == ["2,0", "0,0", "0,4", "3,8"]
+  expect routes.route_to(4, field.yard).map(anchor => metres.show_point(anchor.at))
+    == ["2,0", "0,0", "0,4", "3,8"]
 }
 
 test "the distance to each corner matches the model's" (seed: u32) {
