@@ -4,12 +4,15 @@ import ./field { Field }
 import ./geometry { Point, Spot }
 import ./metres { Length }
 import ./outline { Outline }
-import ./routes { Routes }
+import ./routes { Routes, is_route, no_route_is_shorter, route_length }
 import ./view { Slice, View, nearest_between, tolerance }
 import ./yard { Anchor, Yard }
 
-// The shortest way from the stake to a bed. Its length is in micrometres, rounded down.
-pub data Way { length: Size, route: List<Spot> }
+// The shortest way from the stake to a bed: a route, and then a straight stretch to `end`. Its
+// length is in micrometres, rounded down.
+pub data Way { length: Size, route: List<Anchor>, end: Spot }
+
+pub fn Way.spots(self) -> List<Spot> { @route.map(anchor => anchor.at.spot()) + [@end] }
 
 // The part of a line that's on the left of the line through `at` along `direction`, or as good as
 // on it.
@@ -45,62 +48,129 @@ fn sides_from(point: Point, bed: Outline) -> List<(Spot, Spot)> {
   bed.edges.map(edge => (point.to(edge.from).vector(), point.to(edge.to).vector()))
 }
 
-// The nearest spot on a bed's border that a straight rope of this length reaches from an anchor.
-fn nearest_in_view(yard: Yard, anchor: Anchor, bed: Outline, radius: F64) -> Spot? {
-  sides = sides_from(anchor.at, bed)
-  slices = View.new(yard, anchor.at, anchor.open, radius).slices
-  reached = slices.flat_map(slice => sides.filter_map(side => nearest_in(slice, side)))
-  try reached.min_by(spot => spot.length())
-}
-
 fn micrometres(spot: Spot) -> Size {
   (spot.length() * 1000.0).floor().to_int(0, 1 << 56) else panic("a bed is within the field")
 }
 
+// How far a bed's border is from a point, with no regard to obstacles.
+fn straight_distance(point: Point, bed: Outline) -> Size {
+  distances = sides_from(point, bed).map(((from, to)) => micrometres(nearest_between(from, to)))
+  distances.min() else panic("a bed has sides")
+}
+
+// The nearest spot on a bed's border that a straight rope reaches, measured from its anchor.
+fn nearest_in_view(anchor: Anchor, bed: Outline, yard: Yard) -> Spot? {
+  sides = sides_from(anchor.at, bed)
+  var farthest = 0.0
+  for (corner, _) in sides { farthest = max(farthest, corner.length()) }
+  slices = View.new(yard, anchor.at, anchor.open, farthest + 1.0).slices
+  reached = slices.flat_map(slice => sides.filter_map(side => nearest_in(slice, side)))
+  try reached.min_by(spot => spot.length())
+}
+
+pub data Stretch { length: Size, end: Spot }
+
+// The shortest clear line from an anchor to a bed's border. That's worked out in floats, and is
+// only tested. The claims about ways take it as given.
+pub fn last_stretch(anchor: Anchor, bed: Outline, yard: Yard) -> Stretch? {
+  claim if result is some(stretch) { stretch.length >= straight_distance(anchor.at, bed) }
+
+  nearest = try nearest_in_view(anchor, bed, yard)
+
+  // Rounding could otherwise put a part of the border nearer than the whole of it.
+  length = max(micrometres(nearest), straight_distance(anchor.at, bed))
+  Stretch { length, end: anchor.at.spot() + nearest }
+}
+
+// Whether this many micrometres of rope get to a bed by this route.
+pub spec fn reaches(rope: Int, route: [Anchor], bed: Outline, field: Field) -> Bool {
+  if not is_route(route, field.yard, field.stake) { return false }
+  if bed.surrounds(field.stake.at) { return route_length(route) <= rope }
+  last_stretch(route[route.size - 1], bed, field.yard) returns _
+    and last_stretch(route[route.size - 1], bed, field.yard) is some(stretch)
+    and route_length(route) + stretch.length <= rope
+}
+
+// The way gets to the bed, and no shorter rope does by any route. If it's none, no rope does.
+pub spec fn is_shortest(way: Way?, bed: Outline, field: Field) -> Bool {
+  (if way is some(found) { reaches(found.length, found.route, bed, field) } else { true })
+    and every route: List<Anchor> {
+      every rope: Int {
+        if reaches(rope, route, bed, field) { way is some(found) and found.length <= rope }
+      }
+    }
+}
+
 // A way that ends with a straight line from one anchor can't be shorter than `at_least`.
-data Approach { anchor: Size, so_far: Int, at_least: Int, farthest: F64 }
+data Approach { anchor: Size, so_far: Int, at_least: Int }
 
 fn approaches(routes: Routes, bed: Outline) -> List<Approach> {
   claim every approach in result {
-    approach.anchor < routes.distances.size and routes.distances[approach.anchor] == approach.so_far
+    approach.anchor < routes.distances.size
+      and routes.distances[approach.anchor] == approach.so_far
+      and approach.at_least
+        == approach.so_far + straight_distance(routes.anchors[approach.anchor].at, bed)
+  }
+
+  claim every anchor, distance in routes.distances {
+    distance is none or any approach in result { approach.anchor == anchor }
   }
 
   var found = List<Approach>()
   for anchor, distance in routes.distances {
     so_far = distance else continue
-    var nearest = Int.max_value(), farthest = 0.0
-    for (from, to) in sides_from(routes.anchors[anchor].at, bed) {
-      nearest = min(nearest, micrometres(nearest_between(from, to)))
-      farthest = max(farthest, from.length())
-    }
-
-    found.push(Approach { anchor, so_far, at_least: so_far + nearest, farthest })
+    at_least = so_far + straight_distance(routes.anchors[anchor].at, bed)
+    found.push(Approach { anchor, so_far, at_least })
   }
 
   found.sorted_by(approach => approach.at_least)
 }
 
-// None if the bed is walled off from the stake.
-fn way_to(bed: Outline, routes: Routes, yard: Yard) -> Way? {
-  proved require routes.are_for(yard, routes.anchors[0])
+// Whether the way is at least as short as going straight to the bed from an anchor.
+spec fn beats(way: Way?, anchor: Anchor, so_far: Int, bed: Outline, yard: Yard) -> Bool {
+  if last_stretch(anchor, bed, yard) returns _
+      and last_stretch(anchor, bed, yard) is some(stretch) {
+    way is some(found) and found.length <= so_far + stretch.length
+  } else {
+    true
+  }
+}
 
-  stake = routes.anchors[0].at
-  if bed.surrounds(stake) { return Way { length: 0, route: [stake.spot()] } }
+// None if the bed is walled off from the stake.
+fn way_to(bed: Outline, routes: Routes, field: Field) -> Way? {
+  proved require routes.are_for(field.yard, field.stake)
+  claim is_shortest(result, bed, field)
+
+  (yard, stake) = (field.yard, field.stake)
+  if bed.surrounds(stake.at) {
+    return Way { length: 0, route: [stake], end: stake.at.spot() }
+  }
 
   var best: Way? = none
-  for approach in approaches(routes, bed) {
-    var radius = approach.farthest
-    if best is some(way) {
-      if way.length <= approach.at_least { break }
-      radius = min(radius, F64(way.length - approach.so_far) / 1000.0)
+  nearest_first = approaches(routes, bed)
+  for i, approach in nearest_first {
+    invariant if best is some(way) { reaches(way.length, way.route, bed, field) }
+    invariant every tried in nearest_first[..i] {
+      beats(best, routes.anchors[tried.anchor], tried.so_far, bed, yard)
     }
 
-    anchor = routes.anchors[approach.anchor]
-    last_span = nearest_in_view(yard, anchor, bed, radius + 1.0) else continue
-    length = approach.so_far + micrometres(last_span)
+    if best is some(way) and way.length <= approach.at_least { continue }
+    stretch = last_stretch(routes.anchors[approach.anchor], bed, yard) else continue
+    length = approach.so_far + stretch.length
     if best is some(way) and way.length <= length { continue }
-    corners = routes.route_to(approach.anchor, yard).map(corner => corner.at.spot())
-    best = Way { length, route: corners + [anchor.at.spot() + last_span] }
+    best = Way { length, route: routes.route_to(approach.anchor, yard), end: stretch.end }
+  }
+
+  prove every end, anchor in routes.anchors {
+    if routes.distances[end] is some(so_far) { beats(best, anchor, so_far, bed, yard) }
+  }
+
+  prove every route: List<Anchor> {
+    if is_route(route, yard, stake) {
+      beats(best, route[route.size - 1], route_length(route), bed, yard)
+    }
+  } by {
+    no_route_is_shorter(route, routes, yard, stake)
   }
 
   best
@@ -108,9 +178,12 @@ fn way_to(bed: Outline, routes: Routes, yard: Yard) -> Way? {
 
 // The way to each bed, in the field's order.
 pub fn ways(field: Field) -> List<Way?> {
+  claim result.size == field.beds.size
+  claim every i, bed in field.beds { is_shortest(result[i], bed.outline, field) }
+
   if field.beds.is_empty() { return [] }
   routes = Routes.new(field.yard, field.stake)
-  field.beds.map(bed => way_to(bed.outline, routes, field.yard))
+  field.beds.map(bed => way_to(bed.outline, routes, field))
 }
 
 // A goat that can just touch a bed can nibble it.

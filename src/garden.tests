@@ -80,13 +80,13 @@ test "each way is one that a goat could take, and ends at its bed" (seed: u32) {
   stops = world.stops()
   for i, found in ways(world.field) {
     way = found else continue
-    end = way.route[way.route.size - 1]
-    expect way.route[0] == world.field.stake.at.spot() and world.beds[i].meets(end, end, hair)
+    (spots, end) = (way.spots(), way.end)
+    expect spots[0] == world.field.stake.at.spot() and world.beds[i].meets(end, end, hair)
 
     var length = 0.0
-    for j in 1..way.route.size {
-      expect world.is_clear(way.route[j - 1], way.route[j], -hair)
-      length += (way.route[j] - way.route[j - 1]).length()
+    for j in 1..spots.size {
+      expect world.is_clear(spots[j - 1], spots[j], -hair)
+      length += (spots[j] - spots[j - 1]).length()
     }
 
     expect (length - F64(way.length) / 1000.0).abs() < 0.1
@@ -105,7 +105,7 @@ test "the suggested rope and the verdict hold for the true circles" (seed: u32) 
   grove = Grove.random(seed)
   to_beds = ways(grove.field)
   way = to_beds[0] else panic("nothing in a grove is walled off")
-  var nearest = grove.distance_to(way.route[way.route.size - 1])
+  var nearest = grove.distance_to(way.end)
   for spot in border_spots(grove.bed) { nearest = min(nearest, grove.distance_to(spot)) }
 
   // Polygons never make the way longer, and make it only a little shorter.

@@ -73,7 +73,7 @@ fn obstacles(canvas: Canvas, survey: Survey) -> Text {
 fn nearest_way(canvas: Canvas, survey: Survey) -> Text {
   ways = survey.ways.filter_map(way => way)
   nearest = ways.min_by(way => way.length) else return ""
-  "<polyline class=\"way\" points=\"{nearest.route.map(spot => canvas.at(spot)).join(" ")}\"/>\n"
+  "<polyline class=\"way\" points=\"{nearest.spots().map(spot => canvas.at(spot)).join(" ")}\"/>\n"
 }
 
 fn labels(canvas: Canvas, survey: Survey) -> Text {

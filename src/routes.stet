@@ -24,6 +24,8 @@ pub spec fn is_route(route: [Anchor], yard: Yard, stake: Anchor) -> Bool {
 pub spec fn span_length(from: Anchor, to: Anchor) -> Int { from.at.to(to.at).length_at_least() }
 
 pub spec fn route_length(route: [Anchor]) -> Int {
+  claim result >= 0
+
   if route.size <= 1 { return 0 }
   route_length(route[..route.size - 1]) + span_length(route[route.size - 2], route[route.size - 1])
 }
