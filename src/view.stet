@@ -29,6 +29,10 @@ fn Face.covers(self, direction: Offset) -> Bool {
   @right.cross(direction) >= 0 and direction.cross(@left) >= 0
 }
 
+fn Face.is_in(self, sector: Sector) -> Bool {
+  sector.has(@left) or sector.has(@right) or @covers(sector.from)
+}
+
 // Positive behind the wall's line, and negative on the pivot's side.
 fn Face.depth_of(self, spot: Spot) -> F64 {
   (@right.vector() - @left.vector()).cross(spot) + F64(@left.cross(@right))
@@ -47,7 +51,7 @@ fn faces_in(yard: Yard, pivot: Point, sector: Sector, radius: F64) -> List<Face>
   for wall in yard.walls {
     if wall.side_of(pivot) >= 0 { continue }
     face = Face { left: pivot.to(wall.from), right: pivot.to(wall.to) }
-    if sector.has(face.left) or sector.has(face.right) or face.covers(sector.from) {
+    if face.is_in(sector) {
       distance = nearest_between(face.left.vector(), face.right.vector()).length()
       if distance < radius { found.push((distance, face)) }
     }
@@ -142,6 +146,9 @@ const compass = [
   Offset { x: 0, y: -1 },
 ]
 
+// A crowded view has thousands of walls, so they're narrowed down for this many bearings at a time.
+const batch_size = 64
+
 // `sector` has to be open at the pivot. No slice runs across a direction in `breaks`.
 pub fn View.new(
   yard: Yard,
@@ -158,11 +165,21 @@ pub fn View.new(
   for face in faces { directions.extend([face.left, face.right]) }
   bearings = in_sweep_order(sector, directions)
 
-  var slices = List<Slice>(), since_break = 0
+  var slices = List<Slice>(), since_break = 0, ahead = List<Face>()
   for i in 1..bearings.size {
     bearing = bearings[i - 1]
+    if (i - 1) % batch_size == 0 {
+      batch = Sector {
+        ..sector,
+        from: bearing,
+        to: bearings[min(i + batch_size, bearings.size) - 1],
+      }
+
+      ahead = faces.filter(face => face.is_in(batch))
+    }
+
     if all_breaks.any(direction => direction.is_same_way(bearing)) { since_break = slices.size }
-    border = border_between(bearing, bearings[i], faces, radius)
+    border = border_between(bearing, bearings[i], ahead, radius)
     for j in 1..border.size {
       for slice in slices_up_to(border[j - 1], border[j], radius, bearing) {
         if slices.size > since_break and slices[slices.size - 1].runs_into(slice) {
