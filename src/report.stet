@@ -20,7 +20,7 @@ pub fn verdict(survey: Survey) -> Text {
 }
 
 pub fn suggestion(survey: Survey) -> Text {
-  match garden.advice(survey.ways) {
+  match survey.advice() {
     :rope(millimetres) => "A rope of {metres.show(millimetres)} m spares every bed."
     :any_rope => "Any length of rope will do."
     :move_the_stake => "Move the stake: there's no room for a rope between it and a bed."

@@ -1,15 +1,19 @@
 // All that's worked out about a field, for the report and the picture to show.
 import ./area
 import ./field { Field }
-import ./garden { Way }
+import ./garden { Advice, Way, is_shortest, reaches }
+import ./metres { Length }
 import ./walk { Lap }
+import ./yard { Anchor }
 
-pub data Survey {
-  field: Field,
-  laps: [Lap; 2],
-  square_metres: F64,
-  ways: List<Way?>,  // One for each bed.
+pub type Survey {
+  pub readonly field: Field,
+  pub readonly laps: [Lap; 2],
+  pub readonly square_metres: F64,
+  pub readonly ways: List<Way?>,  // One for each bed.
 }
+  claim @ways.size == @field.beds.size
+  claim every i, bed in @field.beds { is_shortest(@ways[i], bed.outline, @field) }
 
 pub fn Survey.new(take field: Field) -> Survey {
   laps = walk.laps(field)
@@ -18,4 +22,26 @@ pub fn Survey.new(take field: Field) -> Survey {
   Survey { field, laps, square_metres, ways }
 }
 
-pub fn Survey.is_safe(self) -> Bool { garden.is_safe(@ways, @field.rope) }
+// Whether a rope of this length falls short of every bed, by every route around the obstacles.
+pub spec fn spares_the_beds(millimetres: Int, field: Field) -> Bool {
+  every bed in field.beds {
+    every route: List<Anchor> { not reaches(millimetres * 1000, route, bed.outline, field) }
+  }
+}
+
+pub fn Survey.is_safe(self) -> Bool {
+  claim result == spares_the_beds(@field.rope, @field)
+
+  garden.is_safe(@ways, @field.rope)
+}
+
+pub fn Survey.advice(self) -> Advice {
+  claim match result {
+    :rope(millimetres) =>
+      spares_the_beds(millimetres + 4, @field) and not spares_the_beds(millimetres + 15, @field)
+    :any_rope => every millimetres: Length { spares_the_beds(millimetres, @field) }
+    :move_the_stake => not spares_the_beds(15, @field)
+  }
+
+  garden.advice(@ways)
+}

@@ -1,5 +1,4 @@
 import random
-import ./metres
 import ./picture
 import ./report
 
@@ -53,8 +52,7 @@ test "at any scale, the goat keeps out of a bed that's called safe" (seed: u32, 
   output = picture.draw(survey) + report.write(survey, lists_corners: true)
   expect not output.contains("NaN") and not output.contains("Infinity")
 
-  if garden.advice(survey.ways) is :rope(millimetres)
-      and metres.Length.of(millimetres) is some(rope) {
+  if survey.advice() is :rope(millimetres) and metres.Length.of(millimetres) is some(rope) {
     shortened = Survey.new(Field { ..survey.field, rope })
     expect shortened.is_safe() and not nibbles(shortened)
   }
