@@ -34,6 +34,14 @@ test "a goat that's walled in grazes just its pen" {
   expect is_about("stake: 2,2\nrope: 50\n" + pen, 12.0)
 }
 
+test "the back wall of a bay counts just where it stands, whichever row it falls in" {
+  // Half a circle in front of a long wall, and all of a bay in it that's 8 m by 1 m. A slot that's
+  // 1 cm wide runs on north, so the bay's back wall is in the midst of the rows.
+  end = each(3, 4, 6)
+  bay = "building: -20,0 -4,0 -4,1 4,1 4,0 5,0 5,{end} 5.01,{end} 5.01,0 20,0 20,9 -20,9"
+  expect is_about("stake: 0,0\nrope: 13\n" + bay, 84.5 * pi + 8.0 + 0.01 * F64(end))
+}
+
 // The model's area comes from the border of the ground in reach, by Green's theorem. That border is
 // made of walls and of circles about the stops, which are cut up wherever two of them meet.
 data Wall { solid: Int, from: Spot, along: Spot, length: F64, outward: Spot }

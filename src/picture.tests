@@ -166,6 +166,14 @@ test "each bed is drawn with its reported distance, and stained just if it's in 
   expect shown.svg.children("in-reach").map(polygon => polygon.get("points")) == in_reach
 }
 
+test "of two beds, only the one in reach is stained, whichever comes first" {
+  (near, far) = ("bed: 2,0 3,0 3,1\n", "bed: 6,0 7,0 7,1\n")
+  eaten = each(0, 1)
+  svg = Svg.read(drawn("stake: 0,0\nrope: 5\n" + [near + far, far + near][eaten]))
+  expect svg.children("in-reach").map(polygon => polygon.get("points"))
+    == [svg.children("beds")[eaten].get("points")]
+}
+
 test "the grazed grass and the stain have the key's colours, and lie over what they cover" {
   shown = Shown.new(Field.read("stake: 0,0\nrope: 6\nbed: 5,-1 6,-1 6,1 5,1"))
   (grazed, stain) = (shown.svg.only("id", "grazed"), shown.svg.only("href", "#grazed"))
@@ -220,6 +228,7 @@ test "each obstacle is drawn where it stands" (seed: u32) {
   polygons = shown.svg.elements.filter(element => element.get("class") is "building" | "post")
   expect polygons.size == field.yard.obstacles.size
   for i, obstacle in field.yard.obstacles {
+    expect polygons[i].get("class") == obstacle.kind.name
     expect shown.is_outline(polygons[i], obstacle.outline.edges.map(edge => edge.from.spot()))
   }
 }
@@ -249,7 +258,7 @@ test "the rope runs unbroken from the stake to the goat, and the gauge measures 
   on_map = rope / gauge.number("width")
   for time in moments() {
     var end = shown.stake, left = gauge.number("x")
-    bars = svg.visible("held", time)
+    (bars, marks) = (svg.visible("held", time), svg.visible("catch", time))
 
     // Spans are written in the order of their release.
     for i, wound in reverse svg.visible("wound", time) {
@@ -257,6 +266,7 @@ test "the rope runs unbroken from the stake to the goat, and the gauge measures 
       expect span[0] == end and (bars[i].number("x") - left).abs() < rounding
       expect (bars[i].number("width") * on_map - length_of(span)).abs() < rounding + 0.05 * on_map
       end = span[1]
+      expect marks[i].value("transform").points() == [end]
       left = bars[i].number("x") + bars[i].number("width")
     }
 
@@ -280,4 +290,40 @@ test "each lap's caption says which way the goat is going" {
       == is_clockwise
     expect shown.svg.visible("lap anticlockwise", time).is_empty() == is_clockwise
   }
+}
+
+test "the goat faces the way that it's going" {
+  svg = Svg.read(drawn("stake: 0,0\nrope: 5"))
+  (goat, free_end) = (svg.only("href", "#goat"), svg.only("id", "free-end"))
+  for tick in 0..89 {
+    time = F64(tick) / 100.0
+    eastward =
+      free_end.value("points", time + 1e-4).numbers[2] - free_end.value("points", time).numbers[2]
+    if eastward.abs() > 0.1 {
+      expect goat.value("transform", time).numbers[0] * eastward > 0.0
+    }
+  }
+}
+
+test "the map and the gauge name the right obstacles, and a bed just out of reach is on the map" {
+  shown = Shown.new(Field.read("""
+    stake: 0,0
+    rope: 6
+    building Barn: -3,4 3,4 3,6 -3,6
+    building Sty: -4,-3 4,-3 4,-7 -4,-7
+    bed: 9,0 10,0 10,1
+    """))
+
+  for (name, y) in [("Barn", 5000.0), ("Sty", -5000.0)] {
+    expect shown.svg.all("class", "label")
+      .any(label => label.text == name and is_near(label.place(), shown.pixel(vec2(0.0, y)), 5.0))
+  }
+
+  for mark in shown.svg.all("class", "catch") {
+    name = if mark.value("transform").points()[0].y < shown.stake.y { "Barn" } else { "Sty" }
+    expect shown.svg.all("class", "span")
+      .any(words => words.parent == mark.parent and words.text == "to {name}")
+  }
+
+  expect shown.pixel(vec2(10_000.0, 0.0)).x < width - margin
 }

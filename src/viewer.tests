@@ -66,6 +66,7 @@ fn Element.animation(self) -> Animation {
   is_discrete = @get("calcMode") == "discrete"
   expect times.size == values.size and times == times.sorted_by(time => time)
   expect times[0] == 0.0 and times.all(time => time <= 1.0) and (is_discrete or times.has(1.0))
+  expect @get("repeatCount") == "indefinite"
   Animation { times, values, is_discrete }
 }
 
