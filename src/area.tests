@@ -17,6 +17,10 @@ test "the barn puzzle: three quarters of a circle, and two smaller quarters" {
   expect is_about("stake: 0,0\nrope: 10\nbuilding: 0,0 8,0 8,4 0,4", (75.0 + 1.0 + 9.0) * pi)
 }
 
+test "tied to the side of a long barn: half a circle, and a quarter round its near end" {
+  expect is_about("stake: 2,0\nrope: 7\nbuilding: 0,0 20,0 20,9 0,9", (24.5 + 6.25) * pi)
+}
+
 test "grass that's reached from both sides counts once" {
   // Behind a 2 m square, two quarter circles of radius 2 overlap. Together they make two sectors
   // of 30 degrees, and an equilateral triangle.

@@ -39,6 +39,11 @@ test "a gap of half a millimetre between a round post and a wall lets the goat o
   expect advice_for(pen) == :rope(3210)
 }
 
+test "a very thin slice of the view doesn't reach back through the wall behind the stake" {
+  barn = "stake: 0,0\nbuilding: -1,-5 0,-5 0,5 -1,5\nbed: -1,0 -200000,1 -200000,-1\n"
+  expect advice_for(barn + each("", "building: 100000,0 100001,0 100000,0.001")) == :rope(10_990)
+}
+
 test "no rope spares a bed that the stake is in, or right beside" {
   expect advice_for("bed: 0,0 4,0 4,4 0,4\nstake: " + each("1,1", "0,0", "2,0", "2,-0.014"))
     == :move_the_stake

@@ -1,3 +1,5 @@
+import ./model { World }
+
 fn report_on(text: Str, lists_corners: Bool = false) -> Text {
   write(Survey.new(Field.read(text)), lists_corners)
 }
@@ -27,6 +29,39 @@ test "the barn puzzle, with two beds" {
     The garden is not safe. A rope of 8.99 m spares every bed.
 
     """
+}
+
+const smallholding: Str = embed "../examples/smallholding.txt"
+
+test "the smallholding that README.md shows" {
+  expect report_on(smallholding) == """
+    The goat is on 13 m of rope, staked at 0,0. It grazes about 472.92 m².
+
+    Going anticlockwise, it reaches its limit at 10,4.8.
+      The rope is caught on Barn (10,2).
+    Going clockwise, it reaches its limit at 6.6,-4.48.
+      The rope is caught on Trough (34 corners).
+
+    Roses: IN REACH, 9.62 m from the stake by the shortest way.
+    Cabbages: IN REACH, 11.11 m from the stake by the shortest way.
+    Beans: out of reach, 14 m from the stake by the shortest way.
+    The garden is not safe. A rope of 9.61 m spares every bed.
+
+    """
+}
+
+test "a bed inside a building is walled off" {
+  expect report_on("stake: 0,0\nrope: 9\nbuilding: 1,1 5,1 5,5 1,5\nbed: 2,2 3,2 3,3")
+    .ends_with("bed 1: walled off.\nThe garden is safe. Any length of rope will do.\n")
+}
+
+test "the rope that's printed makes the garden safe, and 15 mm more doesn't" (seed: u32) {
+  field = World.random(seed).field
+  (_, some(rest)) =
+    write(Survey.new(field), lists_corners: false).cut_text("A rope of ") else return
+  rope = metres.read_length(rest.cut(' ').0) else panic("it's a length")
+  expect verdict(Survey.new(Field { ..field, rope })) == "The garden is safe."
+  expect verdict(Survey.new(Field { ..field, rope: rope + 15 })) == "The garden is not safe."
 }
 
 test "fields with little to catch on, or too much" {
