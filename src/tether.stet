@@ -72,6 +72,9 @@ pub fn Tether.catch_on(edit self, corner: Corner, yard: Yard) {
   require yard.is_clear(@pivot(), corner.anchor), @span_to(corner) < @free
   claim @held == old @held + [Catch { corner, span: (old self).span_to(corner) }]
 
+  // This holds only by the check above, and keeps that from being dropped.
+  claim yard.is_clear((old self).pivot(), @pivot())
+
   hold = Catch { corner, span: @span_to(corner) }
   @held.push(hold)
   @free -= hold.span
@@ -91,6 +94,9 @@ pub fn Tether.release(edit self) {
 pub fn Tether.move_to(edit self, to: Spot, rim: Rim, is_grazing: Bool) {
   require to.length() <= @radius() + tolerance
   claim @held == old @held
+
+  // This holds only by the check above, and keeps that from being dropped or loosened.
+  claim @log.last() is some(:moved(move)) and move.to.length() <= F64(@free) / 1000.0 + 0.001
 
   pivot = @pivot().at
   @log.push(:moved(Move { pivot, from: @goat - pivot.spot(), to, rim, is_grazing }))
