@@ -3,6 +3,7 @@
 ## Open questions
 - **How much grass counts as reached?** One walk in each direction misses grass that the goat gets to by weaving between obstacles. We shade all that it can reach, so the goat also makes side trips round the other corners.
 - **Does the goat have a neck?** The spec doesn't say, so it's a point at the rope's end, and fits through any gap that's wider than nothing. Measure the rope to the goat's mouth.
+- **Is a polygon near enough to a round post?** It lies inside the circle, so the rope and the shading can cut into the circle by about a centimetre, or 0.12% of the radius if that's more. A post that touches something at no whole millimetre leaves a gap there, which an overlap of 2 mm closes. Both err on the safe side: a way can seem shorter than it is, but never longer.
 
 ## Rules that must always hold
 1. The rope never passes through an obstacle, or between two that touch.
@@ -17,7 +18,7 @@
 - It also turns back once the rope is on 5,000 corners, and the report says so. That changes neither the grazed area nor the verdict.
 - With open ground all round the stake, each lap starts due east. Otherwise it starts along a wall.
 - The rope may brush a corner or lie along a wall. Of corners in a row, it winds on the farthest. The goat steps over its own rope and the stake, and beds don't catch the rope.
-- A post is a polygon of 8 to 64 sides, by its size, with its corners on the circle or under a millimetre inside it, and never outside.
+- A post is a polygon of 8 to 64 sides, by its size, with its corners on the circle or under a millimetre inside it, and never outside. It has another corner wherever it needs one to touch an obstacle that the circle touches.
 - A stake is refused inside an obstacle, and at a point where obstacles meet with open ground on two sides.
 - A bed that the goat can just touch is in reach, even one that's drawn inside a building and shares its wall.
 - The suggested rope is the most whole centimetres that leave 5 mm to spare, and may be longer than the present one. If that's under a centimetre, the advice is to move the stake. If no bed can be reached, any rope will do.

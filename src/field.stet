@@ -2,7 +2,8 @@
 // each.
 import ./geometry { Point }
 import ./metres { Length }
-import ./outline { Outline }
+import ./outline { Circle, Outline }
+import ./posts
 import ./yard { Anchor, Obstacle, Yard }
 
 pub data Bed { name: Text, outline: Outline }
@@ -18,6 +19,7 @@ type Draft {
   stake_line: Int = 0,
   rope: Length? = none,
   obstacles: List<Obstacle> = [],
+  circles: List<Circle> = [],  // One for each obstacle that's a post.
   beds: List<Bed> = [],
 }
 
@@ -39,13 +41,11 @@ fn Draft.polygon(self, words: [Str]) -> Outline {
   Outline.through(points) catch flaw { fail @mistake(flaw.message) }
 }
 
-fn Draft.circle(self, words: [Str]) -> Outline {
+fn Draft.circle(self, words: [Str]) -> Circle {
   [centre_word, "radius", radius_word] =
     words else fail @mistake("a post is written as in \"post Oak: 3,4 radius 0.2\"")
 
-  centre = @point(centre_word)
-  radius = @length(radius_word)
-  Outline.round(centre, radius) catch flaw { fail @mistake(flaw.message) }
+  Circle { centre: @point(centre_word), radius: @length(radius_word) }
 }
 
 // Something that has no name goes by its kind and its number, as in "bed 2".
@@ -56,6 +56,27 @@ fn name_or(name: Str, kind: Str, earlier: Size) -> Text {
 fn Draft.add_obstacle(edit self, kind: yard.Kind, name: Str, take outline: Outline) {
   earlier = @obstacles.count(obstacle => obstacle.kind == kind)
   @obstacles.push(Obstacle { kind, name: name_or(name, kind.name, earlier), outline })
+}
+
+fn Draft.add_post(edit self, name: Str, circle: Circle) {
+  outline = Outline.round(circle) catch flaw { fail @mistake(flaw.message) }
+  @add_obstacle(:post, name, outline)
+  @circles.push(circle)
+}
+
+// Once all the obstacles are known, makes each post's outline touch those that its circle does.
+fn Draft.close_gaps(edit self) {
+  buildings = @obstacles.filter(obstacle => obstacle.kind is :building)
+  contacts = posts.contacts(@circles, buildings.map(building => building.outline))
+  var done = 0
+  for edit obstacle in @obstacles {
+    if obstacle.kind is not :post { continue }
+    obstacle.outline = Outline.round(@circles[done], contacts[done]) catch _ {
+      panic("points that go in order round a centre make an outline")
+    }
+
+    done += 1
+  }
 }
 
 // A name goes to the terminal and into XML, which has no way to write U+FFFE or U+FFFF.
@@ -85,7 +106,7 @@ fn Draft.add(edit self, line: Str) {
       @rope = @length(word)
     }
     "building" => @add_obstacle(:building, name, @polygon(words))
-    "post" => @add_obstacle(:post, name, @circle(words))
+    "post" => @add_post(name, @circle(words))
     "bed" => @beds.push(Bed { name: name_or(name, "bed", @beds.size), outline: @polygon(words) })
     else => fail @mistake("expected stake, rope, building, post or bed, but found \"{kind}\"")
   }
@@ -101,6 +122,7 @@ pub fn Field.read(text: Str) -> Field {
 
   at = draft.stake else fail Mistake { line: none, message: "there's no stake" }
   rope = draft.rope else fail Mistake { line: none, message: "there's no rope" }
+  draft.close_gaps()
   ground = Yard.new(draft.obstacles)
   stake = ground.stake_at(at) catch bad {
     fail Mistake { line: draft.stake_line, message: bad.message }

@@ -1,6 +1,6 @@
 // The outline of a building, a post or a bed.
 import math { tau }
-import ./geometry { Coordinate, Point }
+import ./geometry { Coordinate, Point, whole_turn }
 import ./metres { Length }
 
 // One side of an outline. The inside is on its left.
@@ -100,9 +100,12 @@ table sides_for(radius: Int) -> Int {
   else       => 64
 }
 
-pub spec fn is_in_circle(point: Point, centre: Point, radius: Int) -> Bool {
-  (x, y) = (point.x - centre.x, point.y - centre.y)
-  x * x + y * y <= radius * radius
+pub data Circle { centre: Point, radius: Length }
+
+// Whether the point is inside the circle, or on it.
+pub fn Circle.has(self, point: Point) -> Bool {
+  (x, y) = (point.x - @centre.x, point.y - @centre.y)
+  x * x + y * y <= @radius * @radius
 }
 
 fn rounded(millimetres: F64) -> Int {
@@ -114,33 +117,53 @@ fn coordinate(millimetres: Int) -> Coordinate {
 }
 
 // A point of the grid that's on the circle at this angle, or under a millimetre inside it.
-fn point_on_circle(centre: Point, radius: Length, angle: F64) -> Point {
-  claim if succeeds { is_in_circle(result, centre, radius) }
+fn Circle.point_at(self, angle: F64) -> Point {
+  claim if succeeds { @has(result) }
 
-  var x = rounded(F64(radius) * angle.cos()), y = rounded(F64(radius) * angle.sin())
-  while x * x + y * y > radius * radius {
+  var x = rounded(F64(@radius) * angle.cos()), y = rounded(F64(@radius) * angle.sin())
+  while x * x + y * y > @radius * @radius {
     if x.abs() > y.abs() { x -= x.sign() } else { y -= y.sign() }
   }
 
-  Point { x: coordinate(centre.x + x), y: coordinate(centre.y + y) }
+  Point { x: coordinate(@centre.x + x), y: coordinate(@centre.y + y) }
 }
 
-// A regular polygon whose corners are on the circle, as nearly as the grid allows.
-pub fn Outline.round(centre: Point, radius: Length) -> Outline {
+// The points in order round the centre, with only the farthest of those that are in a row.
+fn in_order_round(centre: Point, take points: List<Point>) -> List<Point> {
+  claim every point in result { (old points).has(point) }
+
+  points.sort_by(point => -centre.to(point).dot(centre.to(point)))
+  points.sort_with((a, b) => whole_turn.meets_before(centre.to(a), centre.to(b)))
+  var ordered = List<Point>()
+  for point in points {
+    if ordered.last() is some(last) and centre.to(last).is_same_way(centre.to(point)) { continue }
+    ordered.push(point)
+  }
+
+  ordered
+}
+
+// A regular polygon whose corners are on the circle, as nearly as the grid allows. It has another
+// corner at each of `contacts` that it would otherwise fall short of.
+pub fn Outline.round(circle: Circle, contacts: [Point] = []) -> Outline {
   // A corner that stuck out of the true circle could bar a way that the goat really has.
   claim if succeeds {
-    every edge in result.edges {
-      is_in_circle(edge.from, centre, radius) and is_in_circle(edge.to, centre, radius)
-    }
+    every edge in result.edges { circle.has(edge.from) and circle.has(edge.to) }
   }
 
-  sides = sides_for(radius)
+  sides = sides_for(circle.radius)
   var points = List<Point>()
-  for side in 0..sides {
-    points.push(point_on_circle(centre, radius, tau * F64(side) / F64(sides)))
-  }
+  for side in 0..sides { points.push(circle.point_at(tau * F64(side) / F64(sides))) }
 
-  Outline.through(points)
+  regular = Outline.through(points)
+  missed = contacts.filter(point => circle.has(point) and not regular.covers(point))
+  if missed.is_empty() { return regular }
+  Outline.through(in_order_round(circle.centre, points + missed))
+}
+
+// Whether the point is inside the outline, or on it.
+pub fn Outline.covers(self, point: Point) -> Bool {
+  @edges.any(edge => edge.has(point)) or @surrounds(point)
 }
 
 // Whether the point is inside the outline, and not on it.

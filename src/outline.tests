@@ -27,19 +27,22 @@ test "an L surrounds the points in its arms, and not those on its walls" {
 
 test "a post of any size has a corner due east of its centre" {
   for radius in 1..2100 {
-    post = Outline.round(Point { x: 7, y: -3 }, radius)
+    post = Outline.round(Circle { centre: Point { x: 7, y: -3 }, radius })
     expect post.edges.any(edge => edge.from == Point { x: 7 + radius, y: -3 })
   }
 
-  expect Outline.round(Point { x: 1_000_000_000, y: 0 }, 1) fails :out_of_range
+  expect Outline.round(Circle {
+    centre: Point { x: 1_000_000_000, y: 0 },
+    radius: 1,
+  }) fails :out_of_range
 }
 
 test "a post's outline falls short of its circle by no more than 11 mm and 0.13% of its radius" {
   centre = Point { x: 0, y: 0 }
   for radius in List.filled_by(2100, i => i + 1) + [9999, 1_234_567, 1_000_000_000] {
-    for edge in Outline.round(centre, radius).edges {
+    for edge in Outline.round(Circle { centre, radius }).edges {
       (from, to) = (edge.from.spot(), edge.to.spot())
-      expect F64(radius) - from.length() < 1.0
+      expect 0.0 <= F64(radius) - from.length() < 1.0
       expect F64(radius) - from.cross(to) / (to - from).length() < 11.0 + 0.0013 * F64(radius)
     }
   }
