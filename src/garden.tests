@@ -80,8 +80,7 @@ test "no spot of a bed is nearer than its way says" (seed: u32) {
   }
 }
 
-test "each way is one that a goat could take, and ends at its bed" (seed: u32) {
-  world = World.random(seed)
+fn check_ways_are_real(world: World) {
   stops = world.stops()
   for i, found in ways(world.field) {
     way = found else continue
@@ -98,6 +97,14 @@ test "each way is one that a goat could take, and ends at its bed" (seed: u32) {
     expect world.beside(end)
       .any(near => world.distance_by(stops, near) < length + (near - end).length() + slack)
   }
+}
+
+test "each way is one that a goat could take, and ends at its bed" (seed: u32) {
+  check_ways_are_real(World.random(seed))
+}
+
+test "a way may touch its bed at the very tip of a notch" {
+  check_ways_are_real(World.random(3_642_927_361))
 }
 
 test "the way round a silo is a little under two tangents and an arc" {

@@ -41,16 +41,14 @@ pub fn World.is_clear(self, a: Spot, b: Spot, margin: F64 = hair) -> Bool {
   not @solids.any(solid => solid.meets(a, b, margin))
 }
 
-// Spots of open ground within half a millimetre of this one, which may be on a wall. They're as
-// near as there's room for.
+// Spots of open ground on tiny circles around this one, which may be on a wall. The nearest are
+// first.
 pub fn World.beside(self, spot: Spot) -> List<Spot> {
-  for radius in [0.005, 0.05, 0.5] {
-    around = List.filled_by(500, i => spot + direction(tau * F64(i) / 500.0) * radius)
-    open = around.filter(near => @is_clear(near, near, 1.5 * hair))
-    if not open.is_empty() { return open }
-  }
+  around = [0.005, 0.05, 0.5].flat_map(radius => {
+    List.filled_by(500, i => spot + direction(tau * F64(i) / 500.0) * radius)
+  })
 
-  []
+  around.filter(near => @is_clear(near, near, 1.5 * hair))
 }
 
 pub fn direction(angle: F64) -> Spot { vec2(angle.cos(), angle.sin()) }
