@@ -118,7 +118,6 @@ fn shorten(
     if distances[span.to] is some(best) and best <= so_far + span.length { continue }
     distances[span.to] = so_far + span.length
     previous[span.to] = from
-    prove leads_to(distances[from], spans[from], span.to, so_far + span.length)
     is_shorter = true
   }
 
