@@ -28,3 +28,9 @@ expect_text err 'no such file or folder'
 
 expect_exit 0 "$PROGRAM" --help
 expect_text out usage
+
+# The picture is never saved over the field.
+cp field.txt kept.txt
+expect_exit 2 "$PROGRAM" - -o field.txt < field.txt
+expect_text err "own file"
+cmp field.txt kept.txt
