@@ -29,8 +29,21 @@ expect_text err 'no such file or folder'
 expect_exit 0 "$PROGRAM" --help
 expect_text out usage
 
-# The picture is never saved over the field.
+# The picture is never saved over the field, by any name for either. A copy may be replaced.
 cp field.txt kept.txt
-expect_exit 2 "$PROGRAM" - -o field.txt < field.txt
-expect_text err "own file"
-cmp field.txt kept.txt
+ln -s field.txt symbolic.txt
+ln field.txt hard.txt
+for input in field.txt symbolic.txt hard.txt /dev/stdin -; do
+  for output in field.txt "$PWD/field.txt" symbolic.txt hard.txt; do
+    expect_exit 2 "$PROGRAM" "$input" -o "$output" < field.txt
+    expect_text err "own file"
+    cmp field.txt kept.txt
+  done
+
+  cp field.txt copy.txt
+  expect_exit 0 "$PROGRAM" "$input" -o copy.txt < field.txt
+  expect_text copy.txt "</svg>"
+done
+
+cat field.txt | expect_exit 0 "$PROGRAM" - -o piped.svg
+cmp piped.svg field.svg
