@@ -25,4 +25,4 @@
 - The area includes any beds that are eaten, and is given to five figures.
 - The map leaves out beds and obstacles that are far from the grazed ground. The report has every bed.
 - The animation loops, and lasts at most 75 seconds unless `--seconds` says otherwise. A viewer that can't animate shows its end.
-- The picture is never saved over the field's file.
+- The picture is never saved over the field's file, whether that's named or redirected to standard input. What fed a pipe can't be known.

@@ -29,25 +29,34 @@ table Trouble | exit_code: u8 {
 
 data Failure { trouble: Trouble, message: Text }
 
-fn read_field(file: cli.FileOrDash) -> Field {
-  bytes = io.reader_or_stdin(file.path()).read_all() catch e {
-    fail Failure { trouble: :bad_command, message: "{e}" }
+// `source` is the file that the bytes came from, if that's known.
+data Input { bytes: List<u8>, source: io.Stat? }
+
+fn read_input(path: Path?) -> Input {
+  if path is some(named) {
+    return Input { bytes: io.reader(named).read_all(), source: io.stat(named) }
   }
 
-  text = bytes.utf8() else fail Failure { trouble: :bad_field, message: "the field isn't UTF-8" }
+  redirected = io.open_stdin() else return Input { bytes: io.read_stdin(), source: none }
+  Input { bytes: redirected.read_all(), source: redirected.stat() }
+}
+
+fn read_field(input: Input) -> Field {
+  text = input.bytes.utf8()
+    else fail Failure { trouble: :bad_field, message: "the field isn't UTF-8" }
   Field.read(text) catch mistake {
     place = if mistake.line is some(line) { "line {line}: " } else { "" }
     fail Failure { trouble: :bad_field, message: place + mistake.message }
   }
 }
 
-fn refuse_to_overwrite(field: cli.FileOrDash, out: cli.File?) {
-  (some(input), some(output)) = (field.file(), out) else return
-  is_same = io.is_same_file(input.path(), output.path()) catch e {
-    fail Failure { trouble: :bad_command, message: "{e}" }
+fn refuse_to_overwrite(input: Input, out: cli.File?) {
+  (some(source), some(output)) = (input.source, out) else return
+  existing = io.stat(output.path()) catch e {
+    fail Failure { trouble: :lost_output, message: "{e}" }
   }
 
-  if is_same {
+  if existing is some(target) and target.is_same_file(source) {
     fail Failure { trouble: :bad_command, message: "--out is the field's own file" }
   }
 }
@@ -59,8 +68,12 @@ fn deliver(svg: Str, words: Str, out: cli.File?) {
 }
 
 fn run(options: Options) {
-  var field = read_field(options.field)
-  refuse_to_overwrite(options.field, options.out)
+  input = read_input(options.field.path()) catch e {
+    fail Failure { trouble: :bad_command, message: "{e}" }
+  }
+
+  var field = read_field(input)
+  refuse_to_overwrite(input, options.out)
   if options.rope is some(word) {
     field.rope = metres.read_length(word) else fail Failure {
       trouble: :bad_command,

@@ -47,3 +47,6 @@ done
 
 cat field.txt | expect_exit 0 "$PROGRAM" - -o piped.svg
 cmp piped.svg field.svg
+
+ln -s loop loop
+expect_exit 3 "$PROGRAM" field.txt -o loop
