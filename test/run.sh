@@ -50,3 +50,8 @@ cmp piped.svg field.svg
 
 ln -s loop loop
 expect_exit 3 "$PROGRAM" field.txt -o loop
+
+# A full disk is a failure, whether it loses the picture or the report.
+expect_exit 3 sh -c '"$PROGRAM" field.txt > /dev/full'
+expect_exit 3 sh -c '"$PROGRAM" field.txt -o field.svg > /dev/full'
+expect_exit 3 sh -c '"$PROGRAM" field.txt 2> /dev/full'
