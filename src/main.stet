@@ -63,8 +63,16 @@ fn refuse_to_overwrite(input: Input, out: cli.File?) {
 
 // The report goes to standard error when the picture is printed, so that the two don't mix.
 fn deliver(svg: Str, words: Str, out: cli.File?) {
-  io.save_or_print(out?.path(), add => add(svg))
-  if out is none { io.print_error(words.trim_end()) } else { io.with_stdout(add => add(words)) }
+  {
+    io.save_or_print(out?.path(), add => add(svg))
+    if out is not none { io.with_stdout(add => add(words)) }
+  } catch e {
+    fail Failure { trouble: :lost_output, message: "{e}" }
+  }
+
+  if out is none and Stderr.write(words) is :failed(_) {
+    fail Failure { trouble: :lost_output, message: "the report couldn't be written" }
+  }
 }
 
 fn run(options: Options) {
@@ -83,13 +91,7 @@ fn run(options: Options) {
 
   survey = Survey.new(field)
   words = report.write(survey, lists_corners: options.corners)
-  deliver(
-    picture.draw(survey, options.seconds.map(whole => F64(whole))),
-    words,
-    options.out,
-  ) catch e {
-    fail Failure { trouble: :lost_output, message: "{e}" }
-  }
+  deliver(picture.draw(survey, options.seconds.map(whole => F64(whole))), words, options.out)
 }
 
 fn main() -> u8 {
