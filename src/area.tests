@@ -46,6 +46,16 @@ test "the back wall of a bay counts just where it stands, whichever row it falls
   expect is_about("stake: 0,0\nrope: 13\n" + bay, 84.5 * pi + 8.0 + 0.01 * F64(end))
 }
 
+test "the rope may come to lie on a wall that's very nearly level" {
+  barn = "building: 0,0 20,0.004 20,9 0,9"
+  expect is_about("stake: 0,0\nrope: 5\n" + barn, 12.5 * (1.5 * pi + 0.0002))
+}
+
+test "a small patch at the end of a long, narrow way counts in full" {
+  slot = "building: -5,-1 5,-1 5,1000 0.001,1000 0.001,0 -0.001,0 -0.001,1000 -5,1000"
+  expect is_about("stake: 0,0\nrope: 1001\n" + slot, 2.002 + pi / 2.0)
+}
+
 // The model's area comes from the border of the ground in reach, by Green's theorem. That border is
 // made of walls and of circles about the stops, which are cut up wherever two of them meet.
 data Wall { solid: Int, from: Spot, along: Spot, length: F64, outward: Spot }
