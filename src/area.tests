@@ -1,5 +1,7 @@
 import math { pi, tau }
+import random
 import ./field { Field }
+import ./metres { show }
 import ./model { Stop, World, direction, hair }
 import ./walk
 
@@ -54,6 +56,44 @@ test "the rope may come to lie on a wall that's very nearly level" {
 test "a small patch at the end of a long, narrow way counts in full" {
   slot = "building: -5,-1 5,-1 5,1000 0.001,1000 0.001,0 -0.001,0 -0.001,1000 -5,1000"
   expect is_about("stake: 0,0\nrope: 1001\n" + slot, 2.002 + pi / 2.0)
+}
+
+// Whether a building gives this area whichever way it faces, with the stake at 0,0. All of these
+// are in millimetres.
+fn is_about_each_way(rope: Int, take corners: List<(Int, Int)>, expected: F64) -> Bool {
+  for _ in 0..4 {
+    corners = corners.map(((x, y)) => (-y, x))
+    outline = corners.map(((x, y)) => "{show(x)},{show(y)}").join(" ")
+    field = "stake: 0,0\nrope: {show(rope)}\nbuilding: {outline}"
+    if not is_about(field, expected / 1e6) { return false }
+  }
+
+  true
+}
+
+// From 1 to 10 to the power of `digits`. Small numbers are as likely as large ones.
+fn any_size(edit rng: random.Rng, digits: Int) -> Int {
+  1 + rng.below((10).pow(1 + rng.below(digits)))
+}
+
+test "the corner of a barn leaves a sector, at any slant of its wall" (seed: u32) {
+  var rng = random.new(seed)
+  (rope, rise, side) = (any_size(edit rng, 5), any_size(edit rng, 5), 200_000)
+  angle = 1.5 * pi + F64(rise).atan2(F64(side))
+  barn: List<(Int, Int)> = [(0, 0), (side, rise), (side, side), (0, side)]
+  expect is_about_each_way(rope, barn, angle * F64(rope * rope) / 2.0)
+}
+
+test "a lane of any length and width has a fan of grass at its mouth" (seed: u32) {
+  var rng = random.new(seed)
+  (length, half, spare) = (any_size(edit rng, 8), any_size(edit rng, 4), any_size(edit rng, 5))
+  (rope, side) = (length + half + spare, 2 * half + spare + 1)
+  walls: List<(Int, Int)> = [(half, 0), (half, length), (side, length), (side, -1)]
+
+  // The lane, what the stake sees beyond it, and a sector round each corner of its mouth.
+  (angle, left) = (F64(half).atan2(F64(length)), F64(rope) - F64(half).hypot(F64(length)))
+  expected = F64(half * length) + angle * F64(rope * rope) + (pi / 2.0 - angle) * left * left
+  expect is_about_each_way(rope, walls + walls.reversed().map(((x, y)) => (-x, y)), expected)
 }
 
 // The model's area comes from the border of the ground in reach, by Green's theorem. That border is
