@@ -44,33 +44,46 @@ fn grazed_width(moves: [Move], y: F64) -> F64 {
   width
 }
 
-// Evenly spaced, and also wherever the width may jump, such as along a wall.
-fn row_borders(moves: [Move]) -> List<F64> {
-  var borders = List<F64>(), low = F64.infinity(), high = -F64.infinity()
+// The ground between two heights, with no corner of a slice between them. Unless an arc curves
+// through it, its width changes evenly.
+data Band { low: F64, height: F64, is_curved: Bool }
+
+fn has_arc_at(moves: [Move], y: F64) -> Bool {
+  moves.any(move => {
+    move.rim is :arc and x_between(move.from, move.to, y - F64(move.pivot.y)) is not none
+  })
+}
+
+fn bands_across(moves: [Move]) -> List<Band> {
+  var borders = List<F64>()
   for move in moves {
     y = F64(move.pivot.y)
-    ends = [y + move.from.y, y + move.to.y]
-    borders.push(y)
-    if move.rim is :wall { borders.extend(ends) }
-    low = min(low, min(ends[0], ends[1]))
-    high = max(high, max(ends[0], ends[1]))
+    borders.extend([y, y + move.from.y, y + move.to.y])
   }
 
-  for row in 0..=row_count { borders.push(low + (high - low) * F64(row) / F64(row_count)) }
   borders.sort_by(y => y)
   borders.dedup()
-  borders
+  List.filled_by(borders.size - 1, i => {
+    (low, height) = (borders[i], borders[i + 1] - borders[i])
+    Band { low, height, is_curved: has_arc_at(moves, low + height / 2.0) }
+  })
 }
 
 // The ground that the rope sweeps during these moves, in square metres.
 pub fn swept_by(moves: [Move]) -> F64 {
   require not moves.is_empty()
 
-  borders = row_borders(moves)
+  bands = bands_across(moves)
+  curved_height = bands.filter(band => band.is_curved).sum(band => band.height)
   var total = 0.0
-  for i in 1..borders.size {
-    total += (borders[i] - borders[i - 1])
-      * grazed_width(moves, (borders[i] + borders[i - 1]) / 2.0)
+  for band in bands {
+    // One row measures a straight band exactly, so the curved ones share all the rest.
+    share = if band.is_curved { band.height / curved_height } else { 0.0 }
+    rows = 1 + ((share * F64(row_count)).floor().to_int() else panic("a share is at most 1"))
+    height = band.height / F64(rows)
+    for row in 0..rows {
+      total += height * grazed_width(moves, band.low + height * (F64(row) + 0.5))
+    }
   }
 
   total / 1e6

@@ -90,8 +90,11 @@ test "a lane of any length and width has a fan of grass at its mouth" (seed: u32
   (rope, side) = (length + half + spare, 2 * half + spare + 1)
   walls: List<(Int, Int)> = [(half, 0), (half, length), (side, length), (side, -1)]
 
+  // Rope is wound in whole micrometres, rounded up, which shows if it's only centimetres long.
+  left = F64(rope) - (F64(half).hypot(F64(length)) * 1000.0).ceil() / 1000.0
+
   // The lane, what the stake sees beyond it, and a sector round each corner of its mouth.
-  (angle, left) = (F64(half).atan2(F64(length)), F64(rope) - F64(half).hypot(F64(length)))
+  angle = F64(half).atan2(F64(length))
   expected = F64(half * length) + angle * F64(rope * rope) + (pi / 2.0 - angle) * left * left
   expect is_about_each_way(rope, walls + walls.reversed().map(((x, y)) => (-x, y)), expected)
 }
