@@ -41,6 +41,11 @@ test "says what's wrong, and on which line" {
     == "2: the stake is inside an obstacle"
 }
 
+test "a stake that's just inside a post is refused" {
+  expect mistake_in("rope: 2\nstake: 0.083,0.034\npost: 0,0 radius 0.095")
+    == "2: the stake is inside an obstacle"
+}
+
 test "damaged input is read or refused, without a panic" (position: u8, new_byte: u8?) {
   var input = copy sample.bytes
   index = Int(position) % input.size
