@@ -1,3 +1,8 @@
+import math { tau }
+import random
+import ./metres { show }
+import ./model { direction }
+
 const sample = """
   # A comment, and then a blank line
 
@@ -44,6 +49,19 @@ test "says what's wrong, and on which line" {
 test "a stake that's just inside a post is refused" {
   expect mistake_in("rope: 2\nstake: 0.083,0.034\npost: 0,0 radius 0.095")
     == "2: the stake is inside an obstacle"
+}
+
+test "a stake near a post's rim is refused just if it's inside the true circle" (seed: u32) {
+  var rng = random.new(seed)
+  radius = 1 + rng.below((10).pow(1 + rng.below(6)))
+  rim = direction(tau * rng.float()) * F64(radius)
+  for _ in 0..10 {
+    x = rim.x.to_int_clamped(-radius, radius) + rng.below(5) - 2
+    y = rim.y.to_int_clamped(-radius, radius) + rng.below(5) - 2
+    is_inside = x * x + y * y < radius * radius
+    expect mistake_in("rope: 1\nstake: {show(x + 7000)},{show(y)}\npost: 7,0 radius {show(radius)}")
+      == if is_inside { "2: the stake is inside an obstacle" } else { "no mistake" }
+  }
 }
 
 test "damaged input is read or refused, without a panic" (position: u8, new_byte: u8?) {
