@@ -19,7 +19,7 @@
 - With open ground all round the stake, each lap starts due east. Otherwise it starts along a wall.
 - The rope may brush a corner or lie along a wall. Of corners in a row, it winds on the farthest. The goat steps over its own rope and the stake, and beds don't catch the rope.
 - A post is a polygon of 8 to 64 sides, by its size, with its corners on the circle or under a millimetre inside it, and never outside. It has another corner wherever it needs one to touch an obstacle that the circle touches.
-- A stake is refused inside an obstacle, and at a point where obstacles meet with open ground on two sides.
+- A stake is refused inside an obstacle, going by a post's true circle, and at a point where obstacles meet with open ground on two sides.
 - A bed that the goat can just touch is in reach, even one that's drawn inside a building and shares its wall.
 - The suggested rope is the most whole centimetres that leave 5 mm to spare, and may be longer than the present one. If that's under a centimetre, the advice is to move the stake. If no bed can be reached, any rope will do.
 - The area includes any beds that are eaten, and is given to five figures.

@@ -79,6 +79,12 @@ fn Draft.close_gaps(edit self) {
   }
 }
 
+// The yard knows only the posts' polygons, which leave out the rims of their circles.
+fn Draft.stake_in(self, ground: Yard, at: Point) -> Anchor {
+  if @circles.any(circle => circle.surrounds(at)) { fail yard.BadStake.buried }
+  ground.stake_at(at)
+}
+
 // A name goes to the terminal and into XML, which has no way to write U+FFFE or U+FFFF.
 fn is_printable(name: Str) -> Bool {
   name.char_list().all(c => not c.is_unsafe_to_print() and Int(c) is not 0xfffe | 0xffff)
@@ -124,7 +130,7 @@ pub fn Field.read(text: Str) -> Field {
   rope = draft.rope else fail Mistake { line: none, message: "there's no rope" }
   draft.close_gaps()
   ground = Yard.new(draft.obstacles)
-  stake = ground.stake_at(at) catch bad {
+  stake = draft.stake_in(ground, at) catch bad {
     fail Mistake { line: draft.stake_line, message: bad.message }
   }
 

@@ -108,6 +108,12 @@ pub fn Circle.has(self, point: Point) -> Bool {
   x * x + y * y <= @radius * @radius
 }
 
+// Whether the point is inside the circle, and not on it.
+pub fn Circle.surrounds(self, point: Point) -> Bool {
+  offset = @centre.to(point)
+  offset.dot(offset) < @radius * @radius
+}
+
 fn rounded(millimetres: F64) -> Int {
   millimetres.round().to_int() else panic("it's no more than a radius")
 }
