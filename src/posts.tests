@@ -60,3 +60,14 @@ test "an overlap of 2 mm closes the gap between posts at any angle" (seed: u32) 
   expect Outline.round(first, found[0]).covers(found[0][0])
   expect Outline.round(second, found[1]).covers(found[0][0])
 }
+
+test "a post that overlaps a building near its sharp end lets nothing through" {
+  field = Field.read("""
+    stake: 1.303,-4.827
+    rope: 1
+    building: 0.005,-0.019 -5.216,19.308 -5.12,19.334
+    post: -1.831,-0.495 radius 1.9
+    bed: -1.305,4.827 -1.57,5.791 -1.613,5.779
+    """)
+  expect garden.ways(field)[0] is some(way) and way.length > 12_000_000
+}
