@@ -71,3 +71,34 @@ test "a post that overlaps a building near its sharp end lets nothing through" {
     """)
   expect garden.ways(field)[0] is some(way) and way.length > 12_000_000
 }
+
+fn do_touch(a: Outline, b: Outline) -> Bool {
+  a.edges.any(edge => {
+    b.covers(edge.from) or b.edges.any(other => edge.crosses(other) or a.covers(other.from))
+  })
+}
+
+test "an overlap of 2 mm closes the gap to a building at any angle, however thin it is" (
+  seed: u32,
+) {
+  var rng = random.new(seed)
+  (x, y) = (1000 + rng.below(9000), rng.below(20_000) - 10_000)
+  thickness = 1 + rng.below([1, 100, 5000][rng.below(3)])
+  wedge = "building: 0,0 {show(x)},{show(y)} {show(x)},{show(y + thickness)}"
+
+  // The post stands off the wedge's first wall, often near its point.
+  wall = Point { x, y }.spot()
+  for _ in 0..10 {
+    spot = wall * rng.float().powi(4) - wall.perpendicular() * rng.float().powi(2)
+    centre = Point {
+      x: spot.x.to_int() else panic("it's near"),
+      y: spot.y.to_int() else panic("it's near"),
+    }
+
+    away = nearest_between(-centre.spot(), wall - centre.spot()).length()
+    radius = 2 + (away.ceil().to_int() else panic("it's near"))
+    circle = "post: {metres.show_point(centre)} radius {show(radius)}"
+    obstacles = Field.read("stake: 99,99\nrope: 1\n{wedge}\n{circle}").yard.obstacles
+    expect do_touch(obstacles[0].outline, obstacles[1].outline)
+  }
+}
