@@ -1,7 +1,7 @@
 // Where posts touch other obstacles. A post's polygon falls a little short of its circle, so it
 // needs a corner at each such place, or the goat would slip through.
 import ./geometry { Coordinate, Point, Spot }
-import ./outline { Circle, Outline }
+import ./outline { Circle, Edge, Outline }
 import ./view { nearest_between }
 
 // The nearest point of the grid that passes a test, within 2 mm each way.
@@ -34,11 +34,16 @@ fn shared_with_building(post: Circle, building: Outline) -> List<Point> {
   building.edges.filter_map(wall => {
     nearest = nearest_between(post.centre.to(wall.from).vector(), post.centre.to(wall.to).vector())
     if nearest.length() > F64(post.radius) + 1.0 { return none }
-    point_near(post.centre.spot() + nearest, point => post.has(point) and building.covers(point))
+
+    // A building may be too thin here to hold a point of the grid. One beyond it does as well.
+    point_near(post.centre.spot() + nearest, point => {
+      post.has(point)
+        and (building.covers(point) or wall.crosses(Edge { from: post.centre, to: point }))
+    })
   })
 }
 
-// For each post, a point of the grid that it shares with each post and wall that it touches.
+// For each post, a point of the grid that joins it to each post and wall that it touches.
 pub fn contacts(circles: [Circle], buildings: [Outline]) -> List<List<Point>> {
   var found =
     circles.map(post => buildings.flat_map(building => shared_with_building(post, building)))
