@@ -327,3 +327,15 @@ test "the map and the gauge name the right obstacles, and a bed just out of reac
 
   expect shown.pixel(vec2(10_000.0, 0.0)).x < width - margin
 }
+
+// In Chromium, a label's letters are about 7.5 pixels wide.
+fn is_on_map(label: Element) -> Bool {
+  half = 3.75 * F64(label.text.char_count())
+  margin <= label.number("x") - half and label.number("x") + half <= width - margin
+}
+
+test "the label of a bed at the map's edge isn't cut off" {
+  svg = Svg.read(drawn("stake: 0,0\nrope: 60\nbed Strawberries: 125.5,-1 127,-1 127,1 125.5,1"))
+  expect svg.all("class", "label")
+    .any(label => label.text == "Strawberries, 125.5 m" and is_on_map(label))
+}
