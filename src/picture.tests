@@ -339,3 +339,22 @@ test "the label of a bed at the map's edge isn't cut off" {
   expect svg.all("class", "label")
     .any(label => label.text == "Strawberries, 125.5 m" and is_on_map(label))
 }
+
+test "everything on the map has its whole label there, above or below it" (seed: u32) {
+  var rng = random.new(seed)
+  (x, y) = ([-1, 1][rng.below(2)] * (2 + rng.below(22)), rng.below(21) - 10)
+  name = "n".repeat(1 + rng.below(60))
+  corners = "{x - 1},{y} {x + 1},{y} {x},{y + 1}"
+  shapes = ["bed {name}: {corners}", "building {name}: {corners}", "post {name}: {x},{y} radius 1"]
+  shown = Shown.new(Field.read("stake: 0,0\nrope: 10\n" + shapes[rng.below(3)]))
+  label = shown.svg.all("class", "label")[0]
+  expect label.text.starts_with(name) and is_on_map(label)
+
+  middle = shown.pixel(vec2(F64(x), F64(y)) * 1000.0)
+  expect (label.number("x") - middle.x).abs() < 3.75 * F64(label.text.char_count())
+}
+
+test "a bed that's left off the map has no label on it" {
+  svg = Svg.read(drawn("stake: 0,0\nrope: 5\nbed: 90,0 91,0 91,1"))
+  expect svg.all("class", "label")[0].number("x") > width
+}
