@@ -2,7 +2,8 @@
 import vectors { vec2 }
 import ./animation
 import ./canvas {
-  Box, Canvas, escaped, fits_in, map_top, map_width, margin, number, pair, text_at, width,
+  Box, Canvas, escaped, fits_in, map_top, map_width, margin, number, pair, text_at, text_width,
+  width,
 }
 import ./film { Film }
 import ./garden
@@ -76,6 +77,14 @@ fn nearest_way(canvas: Canvas, survey: Survey) -> Text {
   "<polyline class=\"way\" points=\"{nearest.spots().map(spot => canvas.at(spot)).join(" ")}\"/>\n"
 }
 
+// A label whose middle is on the map is moved in from the edge, which would cut off its end.
+fn label(pixel: Spot, words: Str) -> Text {
+  from_middle = pixel.x - width / 2.0
+  if from_middle.abs() > map_width / 2.0 { return text_at(pixel, "label", words) }
+  room = max(map_width - text_width(words), 0.0) / 2.0
+  text_at(vec2(width / 2.0 + from_middle.clamp(-room, room), pixel.y), "label", words)
+}
+
 fn labels(canvas: Canvas, survey: Survey) -> Text {
   var text = ""
   for obstacle in survey.field.yard.obstacles {
@@ -83,7 +92,7 @@ fn labels(canvas: Canvas, survey: Survey) -> Text {
     room = box.extent() * canvas.scale
     fits = room.y > 24.0 and fits_in(obstacle.name, room.x)
     drop = if fits { 4.0 } else { room.y / 2.0 + 16.0 }
-    text.add(text_at(canvas.pixel(box.centre()) + vec2(0.0, drop), "label", obstacle.name))
+    text.add(label(canvas.pixel(box.centre()) + vec2(0.0, drop), obstacle.name))
   }
 
   for i, bed in survey.field.beds {
@@ -95,7 +104,7 @@ fn labels(canvas: Canvas, survey: Survey) -> Text {
     }
 
     above = canvas.pixel(vec2(box.centre().x, box.high.y)) - vec2(0.0, 7.0)
-    text.add(text_at(above, "label", bed.name + distance))
+    text.add(label(above, bed.name + distance))
   }
 
   text
