@@ -14,8 +14,11 @@ pub type Survey {
 }
   claim @ways.size == @field.beds.size
   claim every i, bed in @field.beds { is_shortest(@ways[i], bed.outline, @field) }
+  claim every lap in @laps { lap.is_for(@field) }
 
 pub fn Survey.new(take field: Field) -> Survey {
+  claim identical(result.field, old field)
+
   laps = walk.laps(field)
   square_metres = area.swept_by(walk.grazing_moves(laps))
   ways = garden.ways(field)

@@ -17,6 +17,11 @@ pub data Limit { goat: Spot, held: List<Catch>, gave_up: Bool }
 
 pub data Lap { sense: Sense, limit: Limit, tether: Tether }
 
+// The lap was walked on this field's stake and rope, and every corner was released again.
+pub spec fn Lap.is_for(self, field: Field) -> Bool {
+  @tether.stake == field.stake and @tether.length == field.rope * 1000 and @tether.held.is_empty()
+}
+
 // Why the rope is taken round a corner. At least one of these is true.
 data Purpose { is_shortest: Bool, is_winding: Bool }
 data Visit { turn: Turn, purpose: Purpose }
@@ -118,8 +123,7 @@ fn Plan.go_round(self, edit tether: Tether, visit: Visit, edit limit: Limit?) {
 }
 
 fn Plan.lap(self, field: Field, start: Spot) -> Lap {
-  // Every corner that's caught is released again.
-  claim result.tether.held.is_empty()
+  claim result.is_for(field)
 
   var tether = Tether.new(field.stake, field.rope, start), limit: Limit? = none
   purpose = Purpose { is_shortest: true, is_winding: true }
@@ -129,7 +133,7 @@ fn Plan.lap(self, field: Field, start: Spot) -> Lap {
 
 // The goat sets out from the stake, and starts its second lap where the first one ends.
 pub fn laps(field: Field) -> [Lap; 2] {
-  claim every lap in result { lap.tether.held.is_empty() }
+  claim every lap in result { lap.is_for(field) }
 
   shortest = catches.shortest_catches(field)
   outward = Plan { yard: field.yard, shortest, sense: :anticlockwise }
