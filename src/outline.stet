@@ -1,6 +1,6 @@
 // The outline of a building, a post or a bed.
 import math { tau }
-import ./geometry { Coordinate, Point, whole_turn }
+import ./geometry { Coordinate, Point, squared_micrometres, whole_turn }
 import ./metres { Length }
 
 // One side of an outline. The inside is on its left.
@@ -104,6 +104,9 @@ pub data Circle { centre: Point, radius: Length }
 
 // Whether the point is inside the circle, or on it.
 pub fn Circle.has(self, point: Point) -> Bool {
+  // The claims about a post's corners rest on this, so it's held to the rope's own measure.
+  claim result == (squared_micrometres(@centre.to(point)) <= (@radius * 1000) * (@radius * 1000))
+
   (x, y) = (point.x - @centre.x, point.y - @centre.y)
   x * x + y * y <= @radius * @radius
 }
