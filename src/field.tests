@@ -27,6 +27,22 @@ test "reads each kind of line" {
   expect field.beds.map(bed => bed.name) == ["bed 1"]
 }
 
+test "every shape is kept, in order, however many there are" (kinds: List<yard.Kind?>) {
+  var text = "stake: 0,9\nrope: 1\n", beds = List<Text>(), obstacles = List<Text>()
+  for i, kind in kinds {
+    corners = if kind == :post { "{i + 1},0 radius 1" } else { "{i},0 {i + 1},0 {i},1" }
+    text.add("{kind?.name else "bed"} at {i}: {corners}\n")
+    edit expected = if kind is none { beds } else { obstacles }
+    expected.push("at {i} = {i}")
+  }
+
+  field = Field.read(text)
+  expect field.beds.map(bed => "{bed.name} = {show(bed.outline.bounds.low.x)}") == beds
+  expect field.yard.obstacles.map(
+    obstacle => "{obstacle.name} = {show(obstacle.outline.bounds.low.x)}"
+  ) == obstacles
+}
+
 test "says what's wrong, and on which line" {
   expect mistake_in("rope: 1") == "0: there's no stake"
   expect mistake_in("stake: 0,0") == "0: there's no rope"
