@@ -144,8 +144,7 @@ test "the heading has the report's area, advice and verdict, in red or green" (s
     == if is_eaten { "red" } else { "green" }
 }
 
-test "each bed is drawn with its reported distance, and stained just if it's in reach" (seed: u32) {
-  world = World.random(seed)
+fn check_beds(world: World) {
   shown = Shown.new(world.field)
   polygons = shown.svg.children("beds")
   expect polygons.size == world.beds.size
@@ -158,13 +157,24 @@ test "each bed is drawn with its reported distance, and stained just if it's in 
 
     distance = status.cut_text(" from").0.cut(',').1
     words = if distance is some(away) { "bed {i + 1},{away}" } else { "bed {i + 1}" }
+
+    // The label is over the bed's middle, unless the map's edge would cut it there.
     box = Box.around(bed.points)
+    var top = shown.pixel(vec2(box.centre().x, box.high.y))
+    inset = margin + 4.0 * F64(words.size)
+    if margin <= top.x <= width - margin { top.x = top.x.clamp(inset, width - inset) }
     expect shown.svg.all("class", "label").first_where(label => label.text == words) is some(found)
-      and is_near(found.place(), shown.pixel(vec2(box.centre().x, box.high.y)), 10.0)
+      and is_near(found.place(), top, 10.0)
   }
 
   expect shown.svg.children("in-reach").map(polygon => polygon.get("points")) == in_reach
 }
+
+test "each bed is drawn with its reported distance, and stained just if it's in reach" (seed: u32) {
+  check_beds(World.random(seed))
+}
+
+test "a bed that runs off the map keeps its label on it" { check_beds(World.random(61)) }
 
 test "of two beds, only the one in reach is stained, whichever comes first" {
   (near, far) = ("bed: 2,0 3,0 3,1\n", "bed: 6,0 7,0 7,1\n")
