@@ -49,12 +49,13 @@ A *way* to a bed is any number of clear spans from the stake, from corner to cor
 
 **Proved**, for runs that finish
 - Corners are released in exactly the reverse of the order they were caught, and each lap ends with all of them released. That's about the log that the report and the animation are made from.
+- The spans that are wound and the rope that's left add up to the whole rope, and no span counts as shorter than it is. Each lap ends on the field's stake, with just the field's rope.
 - Each bed's distance is the length of a real way, and no way is shorter. A bed is walled off just when there's no way to it.
 - The suggested rope is more than 4 mm shorter than every way to every bed, and 15 mm more would reach one. The advice is to move the stake only if 15 mm reaches a bed, and that any rope will do only if none reaches one.
 - The garden counts as safe just when the rope is shorter than every way to every bed.
 - No corner of a post's polygon is outside its circle.
 
-The proofs about ways take three things as given: the list of corners, which spans are clear, and the last stretch, including whether the stake is in the bed. They stop at the numbers, before those are put into words or drawn.
+The proofs about ways take three things as given: the list of corners, which spans are clear, and the last stretch, including whether the stake is in the bed. They go round each post's polygon, and not its circle. They stop at the numbers, before those are put into words or drawn.
 
 **Checked on every step, as it runs**
 - Each span that's wound is clear of the obstacles, and fits in the rope that's left.
@@ -62,8 +63,8 @@ The proofs about ways take three things as given: the list of corners, which spa
 
 **Only tested**, mostly against separate slow models on random fields
 - Reading the field, and the three things that the proofs take as given.
-- That the suggested rope and a verdict of safe hold for the true circle of each post, and that posts which touch let nothing through. NOTES.md says how near the polygons come.
+- That the suggested rope and a verdict of safe hold for the true circle of each post, and that nothing gets between a post and what it touches at a whole millimetre, or overlaps by 2 mm. NOTES.md says how near the polygons come.
 - That the rope's free end stays taut and clear of the obstacles, in the walk and in the SVG. Where each lap reaches its limit is tested on a few fixed fields.
-- The area, to one part in 100,000.
+- The area, to one part in 100,000, with posts as polygons and each wound span rounded up to a micrometre.
 - That the SVG shades just the grass within reach, and that the shading spreads behind the rope. The tests read the SVG back and play it.
 - That the report says what was found, and that the picture agrees with it: the badge, the stained beds, the dotted way, the flags, the scale bar, the gauge and the goat.
