@@ -1,32 +1,43 @@
 # Notes
 
 ## Open questions
-- **How much grass counts as reached?** One walk in each direction misses grass that the goat gets to by weaving between obstacles. We shade all that it can reach, so the goat also makes side trips round the other corners.
-- **Does the goat have a neck?** The spec doesn't say, so it's a point at the rope's end, and fits through any gap that's wider than nothing. Measure the rope to the goat's mouth.
-- **Is a polygon near enough to a round post?** It lies inside the circle, so the rope and the shading can cut into the circle by about a centimetre, or 0.12% of the radius if that's more. That errs on the safe side: a way can seem shorter than it is, but never longer. But the area is the polygon's, so examples/silo.txt gives 578.67 m² where the textbook has 578.43. The alternative is true arcs and tangents, in place of exact sums on a millimetre grid.
-- **May the rope slip between posts that only just touch?** It can if they touch at no whole millimetre, and so it can between a post and a wall. Posts of radius 6 at 0,0 and 7 at 5,12 are such a pair. An overlap of 2 mm closes the gap. Closing it for the user would put a corner outside a circle, which could bar a real way and call a bed safe.
-- **Should a long walk be drawn more simply?** Every catch and side trip is animated. So 50 m of rope on a post of radius 1 cm makes a 13 MB picture that takes a browser most of a minute to open, and 400 trees make 55 MB. The alternative is to leave some of the walk out.
+- **Should a plan's map stop at the paddock?** It's asked to show all the ground that each stake reaches, so it does, and a rope that's far longer than the paddock makes the paddock small. The alternative is to cut the ground off at the map's edge.
 
 ## Rules that must always hold
-1. The rope never passes through an obstacle, or between two that touch.
+1. The rope never passes through an obstacle, or between two that touch, except that it may slip where a post touches something at no whole millimetre. An overlap of 2 mm closes that gap.
 2. The rope is never stretched beyond its length.
 3. Corners are released in exactly the reverse of the order they were caught.
 4. The suggested length is shorter than the shortest way around obstacles to any bed.
 5. The garden is called safe only if the goat can't touch a bed.
 6. The shaded grass is all that the goat can reach, and no more.
+7. Any planned stake and rope, tried on their own in the same field, are accepted and leave the garden safe.
+8. A plan counts no grass twice, and none that the goat can't reach.
+9. Asking for more stakes never changes the earlier ones.
 
 ## Other rules
+- The goat is a point at the rope's end, and fits through any gap that's wider than nothing.
+- The goat makes side trips round corners, to grass that its two laps would miss. Every catch and side trip is animated, however large that makes the picture.
 - On each lap, the goat winds to its limit from the first corner that the rope catches on. At other corners it turns back once what's ahead is nearer by another way.
 - It also turns back once the rope is on 5,000 corners, and the report says so. That changes neither the grazed area nor the verdict.
 - With open ground all round the stake, each lap starts due east. Otherwise it starts along a wall.
 - The rope may brush a corner or lie along a wall. Of corners in a row, it winds on the farthest. The goat steps over its own rope and the stake, and beds don't catch the rope.
-- A post is a polygon of 8 to 64 sides, by its size, with its corners on the circle or under a millimetre inside it, and never outside. It has another corner wherever it needs one to touch an obstacle that the circle touches.
-- A name on the stake or the rope is ignored, so `rope feet: 30` is still 30 metres. A name can't have `#` or `:` in it.
+- A post is a polygon of 8 to 64 sides, by its size, with its corners on the circle or under a millimetre inside it, and never outside. It has another corner wherever it needs one to touch an obstacle that the circle touches. So a way round a post can seem shorter than it is, but never longer, and the area is the polygon's.
+- A name on the stake, the rope or the paddock is ignored, so `rope feet: 30` is still 30 metres. A name can't have `#` or `:` in it.
 - A stake is refused inside an obstacle, going by a post's true circle, and at a point where obstacles meet with open ground on two sides.
 - A bed that the goat can just touch is in reach, even one that's drawn inside a building and shares its wall.
 - The suggested rope is the most whole centimetres that leave 5 mm to spare, and may be longer than the present one. If that's under a centimetre, the advice is to move the stake. If no bed can be reached, any rope will do.
 - Distances are printed to the nearest centimetre, and the verdict goes by the unrounded ones. So a bed at "5 m" may be out of reach of a 5 m rope.
 - The area includes any beds that are eaten, and is given to five figures.
 - The map leaves out beds and obstacles that are far from the grazed ground. The report has every bed.
+- In both kinds of picture, an obstacle's label is left off where it would cover a stake or another label. Of two obstacles, the earlier in the field keeps its label. A bed always keeps its own.
 - The animation loops, and lasts at most 75 seconds unless `--seconds` says otherwise. A viewer that can't animate shows its end.
 - The picture is never saved over the field's file, whether that's named or redirected to standard input. What fed a pipe can't be known.
+
+## Other rules for a plan
+- The goat touches a square's centre if the rope just gets there, with each span rounded up to a micrometre, as in the walk.
+- The field's own stake has to be one that's accepted, but may be outside the paddock or in a bed.
+- A place may be walled off from the stake before it, since the goat is led there.
+- A paddock that's missing or too large is reported with no line. An N of 2^63 or more is a bad command line.
+- Ground has the colour of the first stake to reach it, and a line in each stake's colour marks where its rope ends. The colours repeat after eight stakes.
+- A list under the map has each stake's place, rope and fresh grass. The rope's length is also beside the stake on the map, if there's room.
+- Each stake takes two seconds of the animation, or less if that would pass the 75.
