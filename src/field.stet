@@ -1,5 +1,5 @@
-// The input: a stake, a rope, obstacles and beds, with a line such as `bed Roses: 0,0 2,0 1,1` for
-// each.
+// The input: a stake, a rope, obstacles, beds and a paddock, with a line such as
+// `bed Roses: 0,0 2,0 1,1` for each.
 import ./geometry { Point }
 import ./metres { Length }
 import ./outline { Circle, Outline }
@@ -7,7 +7,15 @@ import ./posts
 import ./yard { Anchor, Obstacle, Yard }
 
 pub data Bed { name: Text, outline: Outline }
-pub data Field { stake: Anchor, rope: Length, yard: Yard, beds: List<Bed> }
+
+pub data Field {
+  stake: Anchor,
+  rope: Length,
+  yard: Yard,
+  circles: List<Circle>,  // The posts as they were written. The yard has their polygons.
+  beds: List<Bed>,
+  paddock: Outline?,
+}
 
 // `line` is none for something that's missing from the whole file.
 pub data Mistake { line: Int?, message: Text }
@@ -21,6 +29,7 @@ type Draft {
   obstacles: List<Obstacle> = [],
   circles: List<Circle> = [],  // One for each obstacle that's a post.
   beds: List<Bed> = [],
+  paddock: Outline? = none,
 }
 
 fn Draft.mistake(self, message: Str) -> Mistake { Mistake { line: @line, message } }
@@ -114,7 +123,12 @@ fn Draft.add(edit self, line: Str) {
     "building" => @add_obstacle(:building, name, @polygon(words))
     "post" => @add_post(name, @circle(words))
     "bed" => @beds.push(Bed { name: name_or(name, "bed", @beds.size), outline: @polygon(words) })
-    else => fail @mistake("expected stake, rope, building, post or bed, but found \"{kind}\"")
+    "paddock" => {
+      if @paddock is not none { fail @mistake("there's a paddock already") }
+      @paddock = @polygon(words)
+    }
+    else =>
+      fail @mistake("expected stake, rope, building, post, bed or paddock, but found \"{kind}\"")
   }
 }
 
@@ -134,5 +148,12 @@ pub fn Field.read(text: Str) -> Field {
     fail Mistake { line: draft.stake_line, message: bad.message }
   }
 
-  Field { stake, rope, yard: ground, beds: draft.beds }
+  Field {
+    stake,
+    rope,
+    yard: ground,
+    circles: draft.circles,
+    beds: draft.beds,
+    paddock: draft.paddock,
+  }
 }

@@ -57,9 +57,19 @@ test "says what's wrong, and on which line" {
   expect mistake_in("bed: 0,0 1.1 2,0").starts_with(`1: "1.1" isn't a point`)
   expect mistake_in("bed: 0,0 1,1") == "1: an outline needs at least three different points"
   expect mistake_in("bed a\u{1b}: 0,0") == "1: the name has a character that can't be printed"
-  expect mistake_in("pond: 1") == `1: expected stake, rope, building, post or bed, but found "pond"`
+  expect mistake_in("pond: 1")
+    == `1: expected stake, rope, building, post, bed or paddock, but found "pond"`
   expect mistake_in("rope: 1\nstake: 0,0\npost: 0,0 radius 1")
     == "2: the stake is inside an obstacle"
+}
+
+test "a field may have one paddock, whose name is ignored" {
+  paddock = "paddock{each("", " Home")}: 0,0 8,0 8,4\n"
+  expect Field.read(sample).paddock is none
+  expect Field.read(paddock + sample).paddock?.bounds.high == Point { x: 8000, y: 4000 }
+  expect mistake_in(paddock + paddock) == "2: there's a paddock already"
+  expect mistake_in("rope: 1\npaddock: 0,0 1,1 1,0 0,1")
+    == "2: the outline crosses or touches itself"
 }
 
 test "a stake that's just inside a post is refused" {

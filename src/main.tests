@@ -52,6 +52,14 @@ test "the suggested rope makes the garden safe" with scenarios {
   })
 }
 
+test "without a plan, a paddock of any size changes nothing" with scenarios {
+  with_tool(() => {
+    for paddock in ["paddock: 1,-1 3,-1 2,1\n", "paddock: 0,0 500,0 0,500\n"] {
+      expect run_command("-", input: paddock + barn) == run_command("barn.txt")
+    }
+  })
+}
+
 test "each kind of trouble has its exit code" with scenarios {
   with_tool(() => {
     expect run_command("-", input: "rope: 1\nrope: 2")
