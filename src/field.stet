@@ -89,9 +89,14 @@ fn Draft.close_gaps(edit self) {
 }
 
 // The yard knows only the posts' polygons, which leave out the rims of their circles.
-fn Draft.stake_in(self, ground: Yard, at: Point) -> Anchor {
-  if @circles.any(circle => circle.surrounds(at)) { fail yard.BadStake.buried }
+fn stake_in(ground: Yard, circles: [Circle], at: Point) -> Anchor {
+  if circles.any(circle => circle.surrounds(at)) { fail yard.BadStake.buried }
   ground.stake_at(at)
+}
+
+// None if a stake would be refused there.
+pub fn Field.stake_at(self, at: Point) -> Anchor? {
+  stake_in(@yard, @circles, at) catch _ { return none }
 }
 
 // A name goes to the terminal and into XML, which has no way to write U+FFFE or U+FFFF.
@@ -144,7 +149,7 @@ pub fn Field.read(text: Str) -> Field {
   rope = draft.rope else fail Mistake { line: none, message: "there's no rope" }
   draft.close_gaps()
   ground = Yard.new(draft.obstacles)
-  stake = draft.stake_in(ground, at) catch bad {
+  stake = stake_in(ground, draft.circles, at) catch bad {
     fail Mistake { line: draft.stake_line, message: bad.message }
   }
 

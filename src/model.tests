@@ -113,6 +113,18 @@ pub fn World.random(seed: u32) -> World {
   }
 }
 
+// A random world with a paddock, and that paddock's shape.
+pub fn World.with_paddock(seed: u32) -> (World, Convex) {
+  var world = World.random(seed), rng = random.new(~seed)
+  var corners = box(rng.below(6), rng.below(6), 2 + rng.below(4), 2 + rng.below(4))
+  if rng.below(3) == 0 { corners.remove(rng.below(4)) }
+  world.field.paddock = Field.read("stake: 0,0\nrope: 1\npaddock: {written(corners)}").paddock
+
+  // Most of the random ropes would graze so small a paddock from one stake.
+  if rng.below(3) > 0 { world.field.rope = 700 + rng.below(3000) }
+  (world, convex(corners))
+}
+
 // Spots all over a random world, and a little beyond it.
 pub fn scattered_spots(seed: u32, count: Size) -> List<Spot> {
   var rng = random.new(seed)
