@@ -1,6 +1,7 @@
 // Which corners a swinging rope catches on.
 import ./field { Field }
-import ./geometry { Offset, Point, Sector }
+import ./geometry { Offset, Point, Sector, whole_turn }
+import ./metres { Length }
 import ./yard { Anchor, Corner, Yard }
 
 // A taut rope as it swings about the stake or a corner. `free` is in micrometres.
@@ -8,6 +9,14 @@ pub data Swing { pivot: Anchor, sector: Sector, free: Int, is_at_stake: Bool }
 
 // A corner that a swing meets, and the directions that the rope can then bend to around it.
 pub data Turn { corner: Corner, bend: Sector }
+
+// Whether the goat can touch a point of open ground during this swing.
+pub fn Swing.touches(self, point: Point, yard: Yard) -> Bool {
+  heading = @pivot.at.to(point)
+  heading.is_within(@free)
+    and @sector.has(heading)
+    and yard.is_clear(@pivot, Anchor { at: point, open: whole_turn })
+}
 
 // The rope that would be left at the corner, if it's in this swing's sector and reach.
 fn Swing.left_at(self, corner: Corner) -> Int? {
@@ -45,38 +54,51 @@ pub fn Swing.first_catch(self, yard: Yard) -> Turn? {
 // The best way found so far to one corner. `turn` is none if it meets the corner head on.
 data Arrival { from: Point, left: Int, turn: Turn? }
 
-// For each pivot, the corners that a rope can catch on from there by their shortest way. A rope
-// that's caught like this reaches all that any rope can. This is Dijkstra's search.
-pub fn shortest_catches(field: Field) -> Map<Point, List<Turn>> {
-  corners = field.yard.corners.filter(corner => corner.anchor.at != field.stake.at)
-  var arrivals = List<Arrival?>.filled(corners.size, none)
-  var is_settled = List.filled(corners.size, false), catches = Map<Point, List<Turn>>()
-  var swing = Swing {
-    pivot: field.stake,
-    sector: field.stake.open,
-    free: field.rope * 1000,
-    is_at_stake: true,
-  }
+fn Swing.at_stake(stake: Anchor, rope: Length) -> Swing {
+  Swing { pivot: stake, sector: stake.open, free: rope * 1000, is_at_stake: true }
+}
 
+fn Swing.round(turn: Turn, free: Int) -> Swing {
+  Swing { pivot: turn.corner.anchor, sector: turn.bend, free, is_at_stake: false }
+}
+
+// The corners that a rope can catch on by their shortest way. A rope that's caught like this
+// reaches all that any rope can. This is Dijkstra's search.
+fn shortest_turns(yard: Yard, stake: Anchor, rope: Length) -> List<(Arrival, Turn)> {
+  corners = yard.corners.filter(corner => corner.anchor.at != stake.at)
+  var arrivals = List<Arrival?>.filled(corners.size, none)
+  var is_settled = List.filled(corners.size, false), turns = List<(Arrival, Turn)>()
+  var swing = Swing.at_stake(stake, rope)
   loop {
     for i, corner in corners {
       if is_settled[i] { continue }
       left = swing.left_at(corner) else continue
       if arrivals[i] is some(best) and best.left >= left { continue }
-      if field.yard.is_clear(swing.pivot, corner.anchor) {
+      if yard.is_clear(swing.pivot, corner.anchor) {
         arrivals[i] = Arrival { from: swing.pivot.at, left, turn: swing.turn_at(corner) }
       }
     }
 
-    (arrival, turn) = settle_next_turn(arrivals, edit is_settled) else return catches
-    catches.get_or_insert(arrival.from, []).push(turn)
-    swing = Swing {
-      pivot: turn.corner.anchor,
-      sector: turn.bend,
-      free: arrival.left,
-      is_at_stake: false,
-    }
+    (arrival, turn) = settle_next_turn(arrivals, edit is_settled) else return turns
+    turns.push((arrival, turn))
+    swing = Swing.round(turn, arrival.left)
   }
+}
+
+// For each pivot, the corners that a rope can catch on from there by their shortest way.
+pub fn shortest_catches(field: Field) -> Map<Point, List<Turn>> {
+  var catches = Map<Point, List<Turn>>()
+  for (arrival, turn) in shortest_turns(field.yard, field.stake, field.rope) {
+    catches.get_or_insert(arrival.from, []).push(turn)
+  }
+
+  catches
+}
+
+// Between them, these cover all the ground that the goat can reach.
+pub fn swings(yard: Yard, stake: Anchor, rope: Length) -> List<Swing> {
+  [Swing.at_stake(stake, rope)]
+    + shortest_turns(yard, stake, rope).map(((arrival, turn)) => Swing.round(turn, arrival.left))
 }
 
 // Settles corners, nearest first, as far as one that the rope bends around.

@@ -70,6 +70,13 @@ pub fn Offset.length_at_most(self) -> Micrometres {
   if is_exact { low } else { low + 1 }
 }
 
+// This is exact, and far quicker than finding the length.
+pub fn Offset.is_within(self, micrometres: Int) -> Bool {
+  claim result == (micrometres >= 0 and squared_micrometres(self) <= micrometres * micrometres)
+
+  micrometres >= 0 and i128(@dot(self)) * 1_000_000 <= i128(micrometres) * micrometres
+}
+
 // A way of turning, seen from above with north at the top.
 pub type Sense = anticlockwise | clockwise
 
