@@ -53,7 +53,7 @@ fn micrometres(spot: Spot) -> Size {
 }
 
 // How far a bed's border is from a point, with no regard to obstacles.
-fn straight_distance(point: Point, bed: Outline) -> Size {
+pub fn straight_distance(point: Point, bed: Outline) -> Size {
   distances = sides_from(point, bed).map(((from, to)) => micrometres(nearest_between(from, to)))
   distances.min() else panic("a bed has sides")
 }
@@ -203,7 +203,13 @@ pub fn is_safe(to_beds: [Way?], rope: Length) -> Bool {
 pub type Advice = rope(Int) | any_rope | move_the_stake
 
 // Suggests the most whole centimetres that leave at least 5 mm to spare, which is far more than
-// the rounding in a way's length.
+// the rounding in a way's length. `shortest` is the micrometres to the nearest bed.
+pub fn advice_at(shortest: Size?) -> Advice {
+  length = shortest else return :any_rope
+  centimetres = (length - 5000) / 10_000
+  if centimetres > 0 { :rope(centimetres * 10) } else { :move_the_stake }
+}
+
 pub fn advice(to_beds: [Way?]) -> Advice {
   // The suggested rope is shorter than the way to any bed, and a centimetre more would be too long.
   claim if result is :rope(millimetres) {
@@ -225,7 +231,5 @@ pub fn advice(to_beds: [Way?]) -> Advice {
     if way is some(found) { shortest = min(found.length, shortest else found.length) }
   }
 
-  length = shortest else return :any_rope
-  centimetres = (length - 5000) / 10_000
-  if centimetres > 0 { :rope(centimetres * 10) } else { :move_the_stake }
+  advice_at(shortest)
 }
