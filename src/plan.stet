@@ -1,0 +1,82 @@
+// Where to move the stake, day after day, to graze the most fresh grass.
+import parallel
+import ./catches
+import ./clearance { Clearance }
+import ./field { Field }
+import ./geometry { Point }
+import ./metres { Length }
+import ./paddock { Paddock, Square }
+import ./yard { Anchor, Yard }
+
+// `fresh` is the squares that the goat grazes from here, and from no earlier stake.
+pub data Place { stake: Anchor, rope: Length, fresh: List<Square> }
+
+pub type Plan {
+  pub readonly field: Field,
+  pub readonly paddock: Paddock,
+  pub readonly places: List<Place>,  // In the order that they're used.
+}
+
+// None if the advice is to move the stake.
+fn rope_at(stake: Anchor, clearance: Clearance, field: Field) -> Length? {
+  match clearance.advice(stake, field) {
+    :rope(suggested) => min(suggested, field.rope)
+    :any_rope => field.rope
+    :move_the_stake => none
+  }
+}
+
+fn squares_in_reach(stake: Anchor, rope: Length, centres: [Point], yard: Yard) -> List<Square> {
+  swings = catches.swings(yard, stake, rope)
+  var squares = List<Square>()
+  for i, centre in centres {
+    if swings.any(swing => swing.touches(centre, yard)) { squares.push(Square(i)) }
+  }
+
+  squares
+}
+
+// Every place, as it is before any grass is grazed.
+fn all_places(field: Field, paddock: Paddock) -> List<Place> {
+  clearance = Clearance.new(field)
+  ropes = parallel.map(paddock.stakes, stake => (stake, rope_at(stake, clearance, field)))
+  parallel.map(ropes.filter_map(((stake, rope)) => (stake, try rope)), ((stake, rope)) => {
+    Place { stake, rope, fresh: squares_in_reach(stake, rope, paddock.centres, field.yard) }
+  })
+}
+
+// The lowest is best: the most fresh grass, and then the nearest, westernmost and southernmost.
+fn Place.rank(self, previous: Point) -> (Int, Int, Int, Int) {
+  step = previous.to(@stake.at)
+  (-@fresh.size, step.dot(step), @stake.at.x, @stake.at.y)
+}
+
+// Takes these squares from every place, and drops the places that are left with none.
+fn graze(edit places: List<Place>, squares: [Square], square_count: Size) {
+  var is_grazed = List.filled(square_count, false)
+  for square in squares { is_grazed[square] = true }
+  for edit place in places { place.fresh.retain(square => not is_grazed[square]) }
+  places.retain(place => not place.fresh.is_empty())
+}
+
+fn choose(take places: List<Place>, start: Point, wanted: Int, square_count: Size) -> List<Place> {
+  var chosen = List<Place>()
+  while chosen.size < wanted {
+    previous = chosen.last()?.stake.at else start
+    best = places.min_by(place => place.rank(previous)) else break
+    if best.fresh.is_empty() { break }
+    graze(edit places, best.fresh, square_count)
+    chosen.push(best)
+  }
+
+  chosen
+}
+
+// It has fewer than `wanted` stakes if the fresh grass in safe reach runs out.
+pub fn Plan.new(take field: Field, wanted: Int) -> Plan {
+  paddock = Paddock.of(field)
+  places = choose(all_places(field, paddock), field.stake.at, wanted, paddock.centres.size)
+  Plan { field, paddock, places }
+}
+
+pub fn Plan.square_metres(self) -> Int { @places.sum(place => place.fresh.size) }

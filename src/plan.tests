@@ -1,0 +1,105 @@
+import ./garden
+import ./metres { show_point }
+import ./model { Convex, World, hair, slack }
+import ./survey { Survey }
+
+fn stakes_for(text: Str, wanted: Int) -> Text {
+  Plan.new(Field.read(text), wanted).places.map(place => show_point(place.stake.at)).join(" ")
+}
+
+test "ties go to the nearest to the stake before, then west, then south" {
+  square = "rope: 1\npaddock: 0,0 4,0 4,4 0,4\n"
+  expect stakes_for(square + "stake: 9,9", 9) == "3,3 1,3 1,1 3,1"
+  expect stakes_for(square + "stake: 9,1.5", 1) == "3,1"
+  expect stakes_for(square + "stake: 9,1.501", 1) == "3,2"
+}
+
+test "there are no stakes if there's no place, or no grass in reach" {
+  square = "stake: 0,0\npaddock: 0,0 4,0 4,4 0,4\n"
+  expect stakes_for(square + each("rope: 0.707", "rope: 9\nbed: 0,0 4,0 4,4 0,4"), 3) == ""
+  expect stakes_for("stake: 0,0\nrope: 5\npaddock: 0.1,0.1 0.9,0.1 0.5,0.9", 3) == ""
+}
+
+data ModelPlace { at: Point, rope: Int, centres: List<Point> }
+
+// From west to east, and from south to north. Each place gets a search of its own.
+fn model_places(field: Field, fence: Convex) -> List<ModelPlace> {
+  grass = Paddock.of(field).centres
+  var places = List<ModelPlace>()
+  for x in 0..=10_000 by 1000 {
+    for y in 0..=10_000 by 1000 {
+      at = Point { x, y }
+      if not fence.meets(at.spot(), at.spot(), hair) { continue }
+      stake = field.stake_at(at) else continue
+      advice = garden.advice(garden.ways(Field { ..field, stake }))
+      if advice is :move_the_stake { continue }
+      var rope = field.rope
+      if advice is :rope(suggested) and suggested < rope { rope = suggested }
+      swings = catches.swings(field.yard, stake, rope)
+      centres = grass.filter(centre => swings.any(swing => swing.touches(centre, field.yard)))
+      places.push(ModelPlace { at, rope, centres })
+    }
+  }
+
+  places
+}
+
+fn model_plan(field: Field, fence: Convex) -> List<ModelPlace> {
+  places = model_places(field, fence)
+  var chosen = List<ModelPlace>(), grazed = List<Point>(), previous = field.stake.at.spot()
+  loop {
+    var best: ModelPlace? = none, most = 0, nearest = 0.0
+    for place in places {
+      fresh = place.centres.filter(centre => not grazed.has(centre))
+      away = (place.at.spot() - previous).length_squared()
+      if fresh.size > most or (fresh.size == most and away < nearest) {
+        best = ModelPlace { ..place, centres: fresh }
+        most = fresh.size
+        nearest = away
+      }
+    }
+
+    next = best else return chosen
+    grazed.extend(next.centres)
+    previous = next.at.spot()
+    chosen.push(next)
+  }
+}
+
+test "the plan matches the model's" (seed: u32) {
+  (world, fence) = World.with_paddock(seed)
+  plan = Plan.new(world.field, 99)
+  found = plan.places.map(place => {
+    centres = place.fresh.map(square => plan.paddock.centres[square])
+    ModelPlace { at: place.stake.at, rope: place.rope, centres }
+  })
+
+  expect found == model_plan(world.field, fence)
+}
+
+test "each stake is safe on its own, and counts only fresh grass that the model reaches" (
+  seed: u32,
+) {
+  (world, _) = World.with_paddock(seed)
+  plan = Plan.new(world.field, 4)
+  var counted = Set<Point>()
+  for place in plan.places {
+    alone = World { ..world, field: Field { ..world.field, stake: place.stake, rope: place.rope } }
+    expect Survey.new(alone.field).is_safe()
+    stops = alone.stops()
+    for square in place.fresh {
+      centre = plan.paddock.centres[square]
+      expect alone.distance_by(stops, centre.spot()) < F64(place.rope) + slack
+      counted.add(centre)
+    }
+  }
+
+  expect counted.size == plan.square_metres()
+}
+
+type Few = Int where 1 <= it <= 6
+
+test "asking for more stakes never changes the earlier ones" (seed: u32, fewer: Few, extra: Few) {
+  field = World.with_paddock(seed).0.field
+  expect Plan.new(field, fewer).places == Plan.new(field, fewer + extra).places.first_items(fewer)
+}
