@@ -31,6 +31,17 @@ pub fn Box.of(outline: Outline) -> Box {
   Box { low: outline.bounds.low.spot(), high: outline.bounds.high.spot() }
 }
 
+pub fn Box.about(centre: Spot, radius: F64) -> Box {
+  Box { low: centre - vec2(radius, radius), high: centre + vec2(radius, radius) }
+}
+
+pub fn Box.overlaps(self, other: Box) -> Bool {
+  @low.x < other.high.x
+    and other.low.x < @high.x
+    and @low.y < other.high.y
+    and other.low.y < @high.y
+}
+
 pub fn Box.centre(self) -> Spot { @low.mix(@high, 0.5) }
 
 pub fn Box.extent(self) -> Spot { @high - @low }

@@ -1,13 +1,11 @@
 // The SVG: a heading, the map of the field, a gauge of the rope and a key.
 import vectors { vec2 }
 import ./animation
-import ./canvas {
-  Box, Canvas, escaped, fits_in, map_top, map_width, margin, number, pair, text_at, text_width,
-  width,
-}
+import ./canvas { Box, Canvas, escaped, map_top, map_width, margin, number, pair, text_at, width }
 import ./film { Film }
 import ./garden
 import ./geometry { Sense, Spot }
+import ./label { Label, obstacle_labels }
 import ./metres
 import ./report
 import ./survey { Survey }
@@ -18,6 +16,7 @@ const art: Str = embed "art.svg"
 const grazed_colour = "#e3d88f"
 const eaten_colour = "#e03131"
 const footer_height = 84.0
+const stake_radius = 4.5
 
 fn heading(survey: Survey) -> Text {
   area = report.area(survey.square_metres)
@@ -77,24 +76,8 @@ fn nearest_way(canvas: Canvas, survey: Survey) -> Text {
   "<polyline class=\"way\" points=\"{nearest.spots().map(spot => canvas.at(spot)).join(" ")}\"/>\n"
 }
 
-// A label whose middle is on the map is moved in from the edge, which would cut off its end.
-fn label(pixel: Spot, words: Str) -> Text {
-  from_middle = pixel.x - width / 2.0
-  if from_middle.abs() > map_width / 2.0 { return text_at(pixel, "label", words) }
-  room = max(map_width - text_width(words), 0.0) / 2.0
-  text_at(vec2(width / 2.0 + from_middle.clamp(-room, room), pixel.y), "label", words)
-}
-
-fn labels(canvas: Canvas, survey: Survey) -> Text {
-  var text = ""
-  for obstacle in survey.field.yard.obstacles {
-    box = Box.of(obstacle.outline)
-    room = box.extent() * canvas.scale
-    fits = room.y > 24.0 and fits_in(obstacle.name, room.x)
-    drop = if fits { 4.0 } else { room.y / 2.0 + 16.0 }
-    text.add(label(canvas.pixel(box.centre()) + vec2(0.0, drop), obstacle.name))
-  }
-
+fn bed_labels(canvas: Canvas, survey: Survey) -> List<Label> {
+  var found = List<Label>()
   for i, bed in survey.field.beds {
     box = Box.of(bed.outline)
     distance = if survey.ways[i] is some(way) {
@@ -104,10 +87,17 @@ fn labels(canvas: Canvas, survey: Survey) -> Text {
     }
 
     above = canvas.pixel(vec2(box.centre().x, box.high.y)) - vec2(0.0, 7.0)
-    text.add(label(above, bed.name + distance))
+    found.push(Label.new(above, bed.name + distance))
   }
 
-  text
+  found
+}
+
+fn labels(canvas: Canvas, survey: Survey) -> Text {
+  on_beds = bed_labels(canvas, survey)
+  on_stake = Box.about(canvas.pixel(survey.field.stake.at.spot()), stake_radius + 1.0)
+  taken = on_beds.map(label => label.box()) + [on_stake, ScaleBar.new(canvas).label.box()]
+  (obstacle_labels(canvas, survey.field.yard, taken) + on_beds).map(label => label.svg()).join("")
 }
 
 fn flag(pixel: Spot, sense: Sense) -> Text {
@@ -116,19 +106,25 @@ fn flag(pixel: Spot, sense: Sense) -> Text {
 
 fn stake(canvas: Canvas, survey: Survey) -> Text {
   at = canvas.at(survey.field.stake.at.spot())
-  "<circle transform=\"translate({at})\" r=\"4.5\" fill=\"#3b3226\" stroke=\"#fffaf0\" stroke-width=\"2\"/>\n"
+  "<circle transform=\"translate({at})\" r=\"{stake_radius}\" fill=\"#3b3226\" stroke=\"#fffaf0\" stroke-width=\"2\"/>\n"
 }
 
 // A bar of 1, 2 or 5 times a power of ten millimetres.
-fn scale_bar(canvas: Canvas) -> Text {
+data ScaleBar { left: Spot, pixels: F64, label: Label }
+
+fn ScaleBar.new(canvas: Canvas) -> ScaleBar {
   most = 140.0 / canvas.scale
   power = (10.0).pow(most.log10().floor())
   length = power * if most >= 5.0 * power { 5.0 } else if most >= 2.0 * power { 2.0 } else { 1.0 }
   left = vec2(margin + 18.0, canvas.map_bottom() - 16.0)
   pixels = length * canvas.scale
   words = "{(length / 1000.0).to_fixed(6).without_trailing_zeros()} m"
-  "<path d=\"M{pair(left)}v5h{number(pixels)}v-5\" fill=\"none\" stroke=\"#fffaf0\" stroke-width=\"2\"/>\n"
-    + text_at(left + vec2(pixels / 2.0, -2.0), "label", words)
+  ScaleBar { left, pixels, label: Label { at: left + vec2(pixels / 2.0, -2.0), words } }
+}
+
+fn ScaleBar.svg(self) -> Text {
+  "<path d=\"M{pair(@left)}v5h{number(@pixels)}v-5\" fill=\"none\" stroke=\"#fffaf0\" stroke-width=\"2\"/>\n"
+    + @label.svg()
 }
 
 fn key(top: F64) -> Text {
@@ -162,7 +158,7 @@ pub fn draw(survey: Survey, seconds: F64? = none) -> Text {
     {grazed_grass(canvas, film)}<rect {map} fill="url(#tufts)"/>
     {beds(canvas, survey)}
     {obstacles(canvas, survey)}{nearest_way(canvas, survey)}{labels(canvas, survey)}
-    {flags}{scale_bar(canvas)}{stake(canvas, survey)}</g>
+    {flags}{ScaleBar.new(canvas).svg()}{stake(canvas, survey)}</g>
     {animation.rope_and_goat(canvas, film, survey.field)}{key(height - 18.0)}</svg>
 
     """

@@ -350,7 +350,27 @@ test "the label of a bed at the map's edge isn't cut off" {
     .any(label => label.text == "Strawberries, 125.5 m" and is_on_map(label))
 }
 
-test "everything on the map has its whole label there, above or below it" (seed: u32) {
+// Whether the only obstacle's label would touch the stake or the scale bar's label.
+fn Shown.has_no_room_for(self, name: Str) -> Bool {
+  obstacle = @survey.field.yard.obstacles.first() else return false
+  (box, half) = (Box.of(obstacle.outline), 4.0 * F64(name.size))
+  var middle = @pixel(vec2(box.centre().x, box.low.y)) + vec2(0.0, 12.0)
+  inside = box.extent() * @scale
+  if inside.y > 24.0 and inside.x > 2.0 * half + 8.0 { middle = @pixel(box.centre()) }
+  middle.x = middle.x.clamp(margin + half, width - margin - half)
+
+  scale = @svg.all("class", "label").last() else panic("there's a scale bar")
+  others = [
+    (@stake, vec2(5.5, 5.5)),
+    (scale.place() - vec2(0.0, 4.0), vec2(4.0 * F64(scale.text.size) + 2.0, 8.0)),
+  ]
+
+  others.any(((at, reach)) => {
+    (at.x - middle.x).abs() < half + 2.0 + reach.x and (at.y - middle.y).abs() < 8.0 + reach.y
+  })
+}
+
+fn check_whole_label(seed: u32) {
   var rng = random.new(seed)
   (x, y) = ([-1, 1][rng.below(2)] * (2 + rng.below(22)), rng.below(21) - 10)
   name = "n".repeat(1 + rng.below(60))
@@ -358,13 +378,64 @@ test "everything on the map has its whole label there, above or below it" (seed:
   shapes = ["bed {name}: {corners}", "building {name}: {corners}", "post {name}: {x},{y} radius 1"]
   shown = Shown.new(Field.read("stake: 0,0\nrope: 10\n" + shapes[rng.below(3)]))
   label = shown.svg.all("class", "label")[0]
+  if shown.has_no_room_for(name) {
+    expect not label.text.starts_with(name)
+    return
+  }
+
   expect label.text.starts_with(name) and is_on_map(label)
 
   middle = shown.pixel(vec2(F64(x), F64(y)) * 1000.0)
   expect (label.number("x") - middle.x).abs() < 3.75 * F64(label.text.char_count())
 }
 
+test "everything on the map has its whole label there, above or below it, if there's room" (
+  seed: u32,
+) {
+  check_whole_label(seed)
+}
+
+test "a long name that would run across the stake is left off" { check_whole_label(47) }
+
 test "a bed that's left off the map has no label on it" {
   svg = Svg.read(drawn("stake: 0,0\nrope: 5\nbed: 90,0 91,0 91,1"))
   expect svg.all("class", "label")[0].number("x") > width
+}
+
+// Returns the names of the obstacles that have a label.
+fn check_labels(field: Field) -> List<Text> {
+  shown = Shown.new(field)
+  all = shown.svg.all("class", "label")
+  named = all.filter(label => field.yard.obstacles.any(obstacle => obstacle.name == label.text))
+  for label in named {
+    expect not label.covers(shown.stake, vec2(5.5, 5.5))
+    expect not all.any(other => label.overprints(other))
+  }
+
+  named.map(label => label.text)
+}
+
+test "no obstacle's label covers the stake or another label" (seed: u32) {
+  _ = check_labels(World.random(seed).field)
+}
+
+test "of a crowded row of posts, every other one has a label" {
+  posts = List.filled_by(6, i => "post: {5 * i},42 radius 0.05\n").join("")
+  expect check_labels(Field.read("stake: 0,0\nrope: 40\n" + posts))
+    == ["post 1", "post 3", "post 5"]
+}
+
+test "an obstacle's label gives way to the stake, a bed's label and the scale bar's" {
+  crowded = each(
+    "post: 0,0.4 radius 0.05",
+    "post: 9,9 radius 0.05\nbed: 8.5,8 9.5,8 9,8.2",
+    "post: -11.8,-9.95 radius 0.05\nbed: 11.8,10 11,10 11,9",
+  )
+  expect check_labels(Field.read("stake: 0,0\nrope: 10\n" + crowded)).is_empty()
+}
+
+test "wide letters need more room" {
+  (name, kept) = each(("nnnnnn", 2), ("WWWWWW", 1), ("山羊山羊山羊", 1))
+  posts = "post {name}: 7,9.5 radius 0.05\npost {name}: 9.4,9.5 radius 0.05"
+  expect check_labels(Field.read("stake: 0,0\nrope: 10\n" + posts)).size == kept
 }

@@ -124,6 +124,18 @@ pub fn Svg.visible(self, class: Str, time: F64?) -> List<Element> {
   })
 }
 
+// Whether a label's letters come within `gap` of a pixel, each way. In Chromium, they're about 7.5
+// pixels wide, and go from 10 above the baseline to 3 below.
+pub fn Element.covers(self, pixel: Spot, gap: Spot) -> Bool {
+  apart = pixel - (@place() - vec2(0.0, 3.5))
+  apart.x.abs() < 3.75 * F64(@text.char_count()) + gap.x and apart.y.abs() < 6.5 + gap.y
+}
+
+pub fn Element.overprints(self, other: Element) -> Bool {
+  half = vec2(3.75 * F64(other.text.char_count()), 6.5)
+  @index != other.index and @covers(other.place() - vec2(0.0, 3.5), half)
+}
+
 // Spots along an arc. Its flags choose one of two circles through its ends, and a way round that.
 fn arc(from: Spot, to: Spot, radius: F64, is_large: Bool, is_sweep: Bool) -> List<Spot> {
   half = (to - from) / 2.0
