@@ -14,6 +14,7 @@ pub data Place { stake: Anchor, rope: Length, fresh: List<Square> }
 pub type Plan {
   pub readonly field: Field,
   pub readonly paddock: Paddock,
+  pub readonly wanted: Int,
   pub readonly places: List<Place>,  // In the order that they're used.
 }
 
@@ -76,7 +77,7 @@ fn choose(take places: List<Place>, start: Point, wanted: Int, square_count: Siz
 pub fn Plan.new(take field: Field, wanted: Int) -> Plan {
   paddock = Paddock.of(field)
   places = choose(all_places(field, paddock), field.stake.at, wanted, paddock.centres.size)
-  Plan { field, paddock, places }
+  Plan { field, paddock, wanted, places }
 }
 
 pub fn Plan.square_metres(self) -> Int { @places.sum(place => place.fresh.size) }

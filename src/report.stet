@@ -2,6 +2,7 @@
 import ./field { Field }
 import ./garden { Way }
 import ./metres
+import ./plan { Place, Plan }
 import ./survey { Survey }
 import ./tether { Catch }
 import ./walk { Lap }
@@ -104,4 +105,23 @@ pub fn write(survey: Survey, lists_corners: Bool) -> Text {
   }
 
   text + "{verdict(survey)} {suggestion(survey)}\n"
+}
+
+pub fn stake_and_rope(place: Place) -> Text {
+  "{metres.show_point(place.stake.at)} on {metres.show(place.rope)} m of rope"
+}
+
+pub fn plan_total(plan: Plan) -> Text {
+  "The plan grazes {plan.square_metres()} of the paddock's {plan.paddock.centres.size} m²."
+}
+
+pub fn write_plan(plan: Plan) -> Text {
+  var text = ""
+  for i, place in plan.places {
+    text.add("Stake {i + 1}: {stake_and_rope(place)} ")
+    text.add("grazes {place.fresh.size} m² of fresh grass.\n")
+  }
+
+  if plan.places.size < plan.wanted { text.add("No fresh grass is left in safe reach.\n") }
+  text + "{plan_total(plan)}\n"
 }

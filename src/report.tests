@@ -78,3 +78,76 @@ test "fields with little to catch on, or too much" {
 
 expect area(3_141_592.6) == "3141600 m²"
 expect area(0.031415926) == "0.031416 m²"
+
+fn planned(text: Str, wanted: Int) -> Text { write_plan(Plan.new(Field.read(text), wanted)) }
+
+test "a plan stops when the grass runs out" {
+  field = """
+    stake: 0,0
+    rope: 3
+    paddock: 0,0 8,0 8,4 0,4
+    """
+  expect planned(field, 5) == """
+    Stake 1: 3,2 on 3 m of rope grazes 24 m² of fresh grass.
+    Stake 2: 5,2 on 3 m of rope grazes 8 m² of fresh grass.
+    No fresh grass is left in safe reach.
+    The plan grazes 32 of the paddock's 32 m².
+
+    """
+  expect not planned(field, 2).contains("No fresh grass")
+}
+
+test "a plan shortens the rope near a bed" {
+  field = """
+    stake: 9,5
+    rope: 20
+    paddock: 0,0 10,0 10,6 0,6
+    bed Roses: 4,2 6,2 6,4 4,4
+    """
+  expect planned(field, 3) == """
+    Stake 1: 9,3 on 2.99 m of rope grazes 22 m² of fresh grass.
+    Stake 2: 1,3 on 2.99 m of rope grazes 22 m² of fresh grass.
+    Stake 3: 5,0 on 1.99 m of rope grazes 6 m² of fresh grass.
+    The plan grazes 50 of the paddock's 56 m².
+
+    """
+}
+
+test "a plan's rope goes round a barn to a bed" {
+  field = """
+    stake: 0,0
+    rope: 4.5
+    paddock Home: -6,-3 6,-3 6,3 -6,3
+    building Barn: 1,-2 3,-2 3,3 1,3
+    bed Beans: 3,1 5,1 5,3 3,3
+    """
+  expect planned(field, 3) == """
+    Stake 1: -2,0 on 4.5 m of rope grazes 43 m² of fresh grass.
+    Stake 2: 4,-2 on 2.99 m of rope grazes 13 m² of fresh grass.
+    Stake 3: 6,2 on 0.99 m of rope grazes 2 m² of fresh grass.
+    The plan grazes 58 of the paddock's 58 m².
+
+    """
+}
+
+test "a plan may have no stakes" {
+  field = """
+    stake: 0,0
+    rope: 0.7
+    paddock: 0,0 4,0 0,4
+    post: 1,1.5 radius 0.5
+    """
+  expect planned(field, 2) == """
+    No fresh grass is left in safe reach.
+    The plan grazes 0 of the paddock's 8 m².
+
+    """
+}
+
+test "a plan's counts have no thousands separator" {
+  expect planned("stake: 0,0\nrope: 50\npaddock: 0,0 40,0 40,25 0,25", 1) == """
+    Stake 1: 0,0 on 50 m of rope grazes 1000 m² of fresh grass.
+    The plan grazes 1000 of the paddock's 1000 m².
+
+    """
+}
