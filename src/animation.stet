@@ -8,16 +8,24 @@ import ./film { Film, Frame, Wrap }
 // A value, and the time that it's reached.
 type Key = (F64, Text)
 
-fn timing(film: Film, keys: [Key]) -> Text {
+fn timing(seconds: F64, keys: [Key]) -> Text {
   times = keys.map(((time, _)) => time.to_fixed(7).without_trailing_zeros()).join(";")
   values = keys.map(((_, value)) => value).join(";")
-  "dur=\"{film.seconds.to_fixed(2)}s\" repeatCount=\"indefinite\" keyTimes=\"{times}\" values=\"{values}\""
+  "dur=\"{seconds.to_fixed(2)}s\" repeatCount=\"indefinite\" keyTimes=\"{times}\" values=\"{values}\""
+}
+
+fn visibility(seconds: F64, keys: [Key]) -> Text {
+  "<animate attributeName=\"visibility\" calcMode=\"discrete\" {timing(seconds, keys)}/>"
 }
 
 fn shown_between(film: Film, start: F64, end: F64, content: Str) -> Text {
   keys: List<Key> = [(0.0, "hidden"), (start, "visible"), (end, "hidden")]
-  switch = "<animate attributeName=\"visibility\" calcMode=\"discrete\" {timing(film, keys)}/>"
-  "<g visibility=\"hidden\">{switch}\n{content}</g>\n"
+  "<g visibility=\"hidden\">{visibility(film.seconds, keys)}\n{content}</g>\n"
+}
+
+// Content that appears at `start`, and stays to the end and in the still picture.
+pub fn shown_from(seconds: F64, start: F64, content: Str) -> Text {
+  "<g>{visibility(seconds, [(0.0, "hidden"), (start, "visible")])}\n{content}</g>\n"
 }
 
 // A path for each bite, which is empty at first, and then opens like a fan behind the rope.
@@ -33,7 +41,9 @@ pub fn grazed_slices(canvas: Canvas, film: Film) -> Text {
     }
 
     keys.push((1.0, whole))
-    slices.add("<path d=\"{whole}\"><animate attributeName=\"d\" {timing(film, keys)}/></path>\n")
+    slices.add(
+      "<path d=\"{whole}\"><animate attributeName=\"d\" {timing(film.seconds, keys)}/></path>\n"
+    )
   }
 
   slices
@@ -107,11 +117,11 @@ pub fn rope_and_goat(canvas: Canvas, film: Film, field: Field) -> Text {
   places = film.frames.map(frame => (frame.time, canvas.at(frame.goat)))
   """
     {gauge(canvas, film)}{spans.join("")}<polyline id="free-end" class="rope" points="{free_end(canvas, last)}">
-    <animate attributeName="points" {timing(film, ends)}/></polyline>
+    <animate attributeName="points" {timing(film.seconds, ends)}/></polyline>
     <g transform="translate({canvas.at(last.goat)})">
-    <animateTransform attributeName="transform" type="translate" {timing(film, places)}/>
+    <animateTransform attributeName="transform" type="translate" {timing(film.seconds, places)}/>
     <use href="#goat">
-    <animateTransform attributeName="transform" type="scale" calcMode="discrete" {timing(film, facings(canvas, film))}/>
+    <animateTransform attributeName="transform" type="scale" calcMode="discrete" {timing(film.seconds, facings(canvas, film))}/>
     </use></g>
 
     """

@@ -1,6 +1,7 @@
 // Where the field goes on the page, and how its shapes are written in SVG.
 import markup
 import vectors { vec2 }
+import ./field { Field }
 import ./geometry { Spot }
 import ./outline { Outline }
 import ./survey { Survey }
@@ -46,10 +47,11 @@ pub fn Box.centre(self) -> Spot { @low.mix(@high, 0.5) }
 
 pub fn Box.extent(self) -> Spot { @high - @low }
 
-// All that the goat grazes, with the beds and obstacles that are near enough not to dwarf it.
-fn ground_to_show(survey: Survey) -> Box {
-  var spots = List<Spot>()
-  for move in walk.grazing_moves(survey.laps) {
+// All that the goat grazes and the spots in `also`, with the beds and obstacles that are near
+// enough not to dwarf them.
+fn ground_to_show(grazing: [Move], field: Field, also: [Spot]) -> Box {
+  var spots = copy also
+  for move in grazing {
     pivot = move.pivot.spot()
     spots.extend([pivot, pivot + move.from, pivot + move.to])
   }
@@ -57,8 +59,8 @@ fn ground_to_show(survey: Survey) -> Box {
   grazed = Box.around(spots)
   near = max(grazed.extent().x, grazed.extent().y) * 0.75
   (low, high) = (grazed.low - vec2(near, near), grazed.high + vec2(near, near))
-  beds = survey.field.beds.flat_map(bed => bed.outline.edges)
-  for edge in survey.field.yard.walls + beds {
+  beds = field.beds.flat_map(bed => bed.outline.edges)
+  for edge in field.yard.walls + beds {
     spot = edge.from.spot()
     if low.x <= spot.x <= high.x and low.y <= spot.y <= high.y { spots.push(spot) }
   }
@@ -70,7 +72,11 @@ fn ground_to_show(survey: Survey) -> Box {
 pub data Canvas { centre: Spot, scale: F64, map_height: F64 }
 
 pub fn Canvas.new(survey: Survey) -> Canvas {
-  ground = ground_to_show(survey)
+  Canvas.around(walk.grazing_moves(survey.laps), survey.field)
+}
+
+pub fn Canvas.around(grazing: [Move], field: Field, also: [Spot] = []) -> Canvas {
+  ground = ground_to_show(grazing, field, also)
   extent = ground.extent()
   scale = min((map_width - 2.0 * padding) / extent.x, (max_map_height - 2.0 * padding) / extent.y)
   map_height = max((extent.y * scale + 2.0 * padding).round(), min_map_height)
@@ -78,6 +84,11 @@ pub fn Canvas.new(survey: Survey) -> Canvas {
 }
 
 pub fn Canvas.map_bottom(self) -> F64 { map_top + @map_height }
+
+// The attributes of the map's rectangle.
+pub fn Canvas.map_place(self) -> Text {
+  "x=\"{margin}\" y=\"{map_top}\" width=\"{map_width}\" height=\"{@map_height}\""
+}
 
 // North is at the top.
 pub fn Canvas.pixel(self, spot: Spot) -> Spot {
@@ -95,12 +106,21 @@ pub fn Canvas.points(self, outline: Outline) -> Text {
   outline.edges.map(edge => @at(edge.from.spot())).join(" ")
 }
 
-fn Canvas.slice_path(self, move: Move, from: Spot, to: Spot) -> Text {
-  pivot = move.pivot.spot()
+// The command that takes a path along a move's rim, as far as `to`.
+fn Canvas.along_rim(self, move: Move, to: Spot) -> Text {
   radius = number(move.to.length() * @scale)
   flag = if move.from.cross(move.to) > 0.0 { 0 } else { 1 }
   rim = if move.rim is :arc { "A{radius},{radius} 0 0 {flag} " } else { "L" }
-  "M{@at(pivot)}L{@at(pivot + from)}{rim}{@at(pivot + to)}Z"
+  rim + @at(move.pivot.spot() + to)
+}
+
+pub fn Canvas.rim(self, move: Move) -> Text {
+  "M{@at(move.pivot.spot() + move.from)}{@along_rim(move, move.to)}"
+}
+
+fn Canvas.slice_path(self, move: Move, from: Spot, to: Spot) -> Text {
+  pivot = move.pivot.spot()
+  "M{@at(pivot)}L{@at(pivot + from)}{@along_rim(move, to)}Z"
 }
 
 // The path round the ground that the rope has swept, from a move's start until the goat is at `to`.

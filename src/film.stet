@@ -1,4 +1,4 @@
-// The walk, set to time. Times are shares of the whole film, from 0 to 1.
+// The walk or a plan, set to time. Times are shares of the whole film, from 0 to 1.
 import math { tau }
 import vectors { vec2 }
 import ./geometry { Point, Sense, Spot }
@@ -155,4 +155,17 @@ pub fn Film.new(laps: [Lap], scale: F64, seconds: F64?) -> Film {
 
   film.frames.push(Frame { ..film.now(), time: 1.0 })
   film
+}
+
+const seconds_a_stake = 2.0
+
+// When each of a plan's stakes appears.
+pub data Schedule { seconds: F64, starts: List<F64> }
+
+pub fn Schedule.new(stakes: Size, seconds: F64?) -> Schedule {
+  natural = F64(stakes) * seconds_a_stake / walking_share
+  Schedule {
+    seconds: seconds else min(natural, longest_usual_seconds),
+    starts: List.filled_by(stakes, i => (F64(i) + 0.5) / F64(stakes) * walking_share),
+  }
 }

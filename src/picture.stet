@@ -1,7 +1,7 @@
 // The SVG: a heading, the map of the field, a gauge of the rope and a key.
 import vectors { vec2 }
 import ./animation
-import ./canvas { Box, Canvas, escaped, map_top, map_width, margin, number, pair, text_at, width }
+import ./canvas { Box, Canvas, escaped, margin, number, pair, text_at, width }
 import ./film { Film }
 import ./garden
 import ./geometry { Sense, Spot }
@@ -9,9 +9,10 @@ import ./label { Label, obstacle_labels }
 import ./metres
 import ./report
 import ./survey { Survey }
+import ./yard { Yard }
 
 // The styles, the patterns and the goat.
-const art: Str = embed "art.svg"
+pub const art: Str = embed "art.svg"
 
 const grazed_colour = "#e3d88f"
 const eaten_colour = "#e03131"
@@ -61,8 +62,8 @@ fn beds(canvas: Canvas, survey: Survey) -> Text {
     """
 }
 
-fn obstacles(canvas: Canvas, survey: Survey) -> Text {
-  survey.field.yard.obstacles
+pub fn obstacles(canvas: Canvas, yard: Yard) -> Text {
+  yard.obstacles
     .map(obstacle => {
       "<polygon class=\"{obstacle.kind}\" points=\"{canvas.points(obstacle.outline)}\"/>\n"
     })
@@ -110,9 +111,9 @@ fn stake(canvas: Canvas, survey: Survey) -> Text {
 }
 
 // A bar of 1, 2 or 5 times a power of ten millimetres.
-data ScaleBar { left: Spot, pixels: F64, label: Label }
+pub data ScaleBar { left: Spot, pixels: F64, label: Label }
 
-fn ScaleBar.new(canvas: Canvas) -> ScaleBar {
+pub fn ScaleBar.new(canvas: Canvas) -> ScaleBar {
   most = 140.0 / canvas.scale
   power = (10.0).pow(most.log10().floor())
   length = power * if most >= 5.0 * power { 5.0 } else if most >= 2.0 * power { 2.0 } else { 1.0 }
@@ -122,8 +123,8 @@ fn ScaleBar.new(canvas: Canvas) -> ScaleBar {
   ScaleBar { left, pixels, label: Label { at: left + vec2(pixels / 2.0, -2.0), words } }
 }
 
-fn ScaleBar.svg(self) -> Text {
-  "<path d=\"M{pair(@left)}v5h{number(@pixels)}v-5\" fill=\"none\" stroke=\"#fffaf0\" stroke-width=\"2\"/>\n"
+pub fn ScaleBar.svg(self, colour: Str) -> Text {
+  "<path d=\"M{pair(@left)}v5h{number(@pixels)}v-5\" fill=\"none\" stroke=\"{colour}\" stroke-width=\"2\"/>\n"
     + @label.svg()
 }
 
@@ -146,7 +147,7 @@ pub fn draw(survey: Survey, seconds: F64? = none) -> Text {
   canvas = Canvas.new(survey)
   film = Film.new(survey.laps, canvas.scale, seconds)
   height = canvas.map_bottom() + footer_height
-  map = "x=\"{margin}\" y=\"{map_top}\" width=\"{map_width}\" height=\"{canvas.map_height}\""
+  map = canvas.map_place()
   flags = survey.laps.map(lap => flag(canvas.pixel(lap.limit.goat), lap.sense)).join("")
   """
     <svg xmlns="http://www.w3.org/2000/svg" width="{width}" height="{height}" viewBox="0 0 {width} {height}">
@@ -157,8 +158,8 @@ pub fn draw(survey: Survey, seconds: F64? = none) -> Text {
     <rect {map} fill="#6aa84f"/>
     {grazed_grass(canvas, film)}<rect {map} fill="url(#tufts)"/>
     {beds(canvas, survey)}
-    {obstacles(canvas, survey)}{nearest_way(canvas, survey)}{labels(canvas, survey)}
-    {flags}{ScaleBar.new(canvas).svg()}{stake(canvas, survey)}</g>
+    {obstacles(canvas, survey.field.yard)}{nearest_way(canvas, survey)}{labels(canvas, survey)}
+    {flags}{ScaleBar.new(canvas).svg("#fffaf0")}{stake(canvas, survey)}</g>
     {animation.rope_and_goat(canvas, film, survey.field)}{key(height - 18.0)}</svg>
 
     """

@@ -1,4 +1,5 @@
 import random
+import ./canvas { map_top }
 import ./field { Field }
 import ./model { World }
 import ./viewer { Element, Svg, Value, depth_in }

@@ -1,0 +1,177 @@
+// The SVG of a plan: a heading, the map of the paddock, a key and a list of the stakes. Its colours
+// are pale, since it's meant to be printed.
+import vectors { vec2 }
+import ./animation { shown_from }
+import ./canvas { Box, Canvas, escaped, map_width, margin, pair, text_at, width }
+import ./catches
+import ./film { Schedule }
+import ./geometry { Spot }
+import ./label { Label, obstacle_labels }
+import ./metres
+import ./picture { ScaleBar, art }
+import ./plan { Place, Plan }
+import ./report
+import ./tether { Move }
+import ./view { View }
+import ./yard { Yard }
+
+table Colour | ground: Str | ink: Str {
+  straw      | "#f5e08c"   | "#8a6d00"
+  blue       | "#b5d8f7"   | "#1864ab"
+  orange     | "#ffc999"   | "#b8480a"
+  violet     | "#d5c6fa"   | "#5f3dc4"
+  teal       | "#9fe3dc"   | "#0b7285"
+  pink       | "#f9c4dc"   | "#a61e4d"
+  brown      | "#dcc3a5"   | "#6b4423"
+  grey       | "#ccd2d9"   | "#3d4650"
+}
+
+fn Colour.of(index: Size) -> Colour { Colour.all[index % Colour.all.size] }
+
+const marker_radius = 9.0
+const row_height = 24.0
+
+// The slices of ground that the goat can reach from a place, in the paddock or out of it.
+fn reach(place: Place, yard: Yard) -> List<Move> {
+  catches.swings(yard, place.stake, place.rope).flat_map(swing => {
+    pivot = swing.pivot.at
+    View.new(yard, pivot, swing.sector, F64(swing.free) / 1000.0).slices.map(slice => {
+      Move { pivot, from: slice.from, to: slice.to, rim: slice.rim, is_grazing: true }
+    })
+  })
+}
+
+// `reaches` has one for each of the plan's places.
+data Sheet { plan: read Plan, reaches: List<List<Move>>, canvas: Canvas, schedule: Schedule }
+
+fn Sheet.new(plan: Plan, seconds: F64?) -> Sheet {
+  reaches = plan.places.map(place => reach(place, plan.field.yard))
+  fence = Box.of(plan.paddock.outline)
+  canvas = Canvas.around(reaches.join([]), plan.field, also: [fence.low, fence.high])
+  Sheet { plan, reaches, canvas, schedule: Schedule.new(plan.places.size, seconds) }
+}
+
+// Draws something for each stake, to appear when that stake does.
+fn Sheet.in_turn(self, part: fn(Size) -> Text) -> List<Text> {
+  List.filled_by(
+    @plan.places.size,
+    i => shown_from(@schedule.seconds, @schedule.starts[i], part(i)),
+  )
+}
+
+// Later ground goes under earlier ground, so that a stake's colour shows only on its fresh grass.
+// Each slice is stroked too, or hairlines would show between them.
+fn Sheet.ground(self) -> Text {
+  layers = @in_turn(i => {
+    slices = @reaches[i].map(move => "<path d=\"{@canvas.swept(move, move.to)}\"/>\n").join("")
+    paint = "fill=\"{Colour.of(i).ground}\" stroke=\"{Colour.of(i).ground}\""
+    "<g id=\"ground-{i + 1}\" class=\"ground\" {paint}>\n{slices}</g>\n"
+  })
+
+  "<g stroke-width=\".9\" stroke-linejoin=\"round\">\n{layers.reversed().join("")}</g>\n"
+}
+
+// The end of each rope, which shows how far it goes over earlier grazing.
+fn Sheet.rims(self) -> Text {
+  rims = @in_turn(i => {
+    arcs = @reaches[i].filter(move => move.rim is :arc).map(move => @canvas.rim(move)).join("")
+    "<path class=\"rim\" d=\"{arcs}\" fill=\"none\" stroke=\"{Colour.of(i).ink}\"/>\n"
+  })
+
+  rims.join("")
+}
+
+fn marker(pixel: Spot, index: Size) -> Text {
+  size = if index + 1 < 100 { 11 } else { 8 }
+  """
+    <g class="stake" transform="translate({pair(pixel)})">
+    <circle r="{marker_radius}" fill="{Colour.of(index).ink}" stroke="#fffaf0"/>
+    <text class="badge" y=".36em" style="font-size: {size}px">{index + 1}</text></g>
+
+    """
+}
+
+fn Sheet.stake_pixel(self, place: Place) -> Spot { @canvas.pixel(place.stake.at.spot()) }
+
+// Below the stake, above it or to one side, wherever there's first room.
+fn Sheet.rope_label(self, place: Place, taken: [Box]) -> Label? {
+  (stake, words) = (@stake_pixel(place), "{metres.show(place.rope)} m")
+  aside = marker_radius + 1.0 + Label { at: stake, words }.box().extent().x / 2.0
+  offsets = [vec2(0.0, 22.0), vec2(0.0, -14.0), vec2(aside, 4.0), vec2(-aside, 4.0)]
+  choices = offsets.map(offset => Label.new(stake + offset, words))
+  try choices.first_where(label => label.is_clear_of(taken))
+}
+
+fn Sheet.labels_and_stakes(self) -> Text {
+  (field, places) = (@plan.field, @plan.places)
+  on_beds = field.beds.map(bed => Label.of_shape(@canvas, bed.outline, bed.name))
+  var taken = places.map(place => Box.about(@stake_pixel(place), marker_radius))
+  taken.append(on_beds.map(label => label.box()) + [ScaleBar.new(@canvas).label.box()])
+
+  var ropes = List<Label?>()
+  for place in places {
+    rope = @rope_label(place, taken)
+    if rope is some(label) { taken.push(label.box()) }
+    ropes.push(rope)
+  }
+
+  names = (obstacle_labels(@canvas, field.yard, taken) + on_beds).map(label => label.svg())
+  stakes = @in_turn(i => marker(@stake_pixel(places[i]), i) + (ropes[i]?.svg() else ""))
+  (names + stakes).join("")
+}
+
+const key_lines = [
+  "A stake's colour fills its fresh grass, and its line marks the rope's end. Green is ungrazed.",
+  "The paddock is dashed. North is at the top, and places are metres east and north of 0,0.",
+]
+
+fn Sheet.key(self) -> Text {
+  top = @canvas.map_bottom() + 24.0
+  List
+    .filled_by(key_lines.size, i => text_at(vec2(margin, top + 20.0 * F64(i)), "key", key_lines[i]))
+    .join("")
+}
+
+// The list has two columns.
+fn Sheet.row_count(self) -> Int { @plan.places.size.ceil_div(2) }
+
+fn Sheet.row_middle(self, row: Int) -> F64 { @canvas.map_bottom() + 70.0 + F64(row) * row_height }
+
+fn Sheet.list(self) -> Text {
+  entries = @in_turn(i => {
+    place = @plan.places[i]
+    left = vec2(margin + F64(i / @row_count()) * map_width / 2.0, @row_middle(i % @row_count()))
+    words = "{report.stake_and_rope(place)}: {place.fresh.size} m² fresh"
+    marker(left + vec2(marker_radius, 0.0), i) + text_at(left + vec2(26.0, 5.0), "entry", words)
+  })
+
+  entries.join("")
+}
+
+// With no `seconds`, the stakes appear at their own pace.
+pub fn draw(plan: Plan, seconds: F64? = none) -> Text {
+  sheet = Sheet.new(plan, seconds)
+  (field, canvas) = (plan.field, sheet.canvas)
+  (height, map) = (sheet.row_middle(sheet.row_count()), canvas.map_place())
+  (paddock, total) = (canvas.points(plan.paddock.outline), report.plan_total(plan))
+  beds = field.beds.map(bed => "<polygon points=\"{canvas.points(bed.outline)}\"/>\n").join("")
+  heading = text_at(vec2(margin, 43.0), "title", "Where to Move the Stake")
+    + text_at(vec2(margin, 72.0), "summary", total)
+  """
+    <svg xmlns="http://www.w3.org/2000/svg" width="{width}" height="{height}" viewBox="0 0 {width} {height}">
+    <title>{escaped(total)}</title>
+    {art}<rect width="{width}" height="{height}" fill="#fff"/>
+    {heading}<clipPath id="map"><rect {map} rx="12"/></clipPath>
+    <g clip-path="url(#map)">
+    <rect {map} fill="#f6f6f0"/>
+    <polygon points="{paddock}" fill="#9ccb84"/>
+    {sheet.ground()}{sheet.rims()}
+    <g id="beds" fill="url(#flowers)" stroke="#3e2c20" stroke-width="1.5">
+    {beds}</g>
+    {picture.obstacles(canvas, field.yard)}
+    <polygon id="paddock" points="{paddock}" fill="none" stroke="#3b3226" stroke-width="2" stroke-dasharray="8 5"/>
+    {ScaleBar.new(canvas).svg("#3b3226")}{sheet.labels_and_stakes()}</g>
+    {sheet.key()}{sheet.list()}</svg>
+
+    """
+}

@@ -1,0 +1,129 @@
+import random
+import ./field { Field }
+import ./model { World }
+import ./viewer { Element, Svg, depth_in }
+
+// Positions are written to a tenth of a pixel, and an arc goes by three of them.
+const rounding = 0.15
+
+data Shown { plan: Plan, svg: Svg, canvas: Canvas }
+
+// None if the plan has no stakes, and so nothing to play.
+fn Shown.new(field: Field, wanted: Int) -> Shown? {
+  plan = Plan.new(field, wanted)
+  if plan.places.is_empty() { return none }
+  Shown { svg: Svg.read(draw(plan)), canvas: Sheet.new(plan, none).canvas, plan }
+}
+
+fn Shown.is_on_map(self, pixel: Spot) -> Bool {
+  map = @svg.children("map")[0]
+  inset = pixel - map.place()
+  0.0 < inset.x < map.number("width") and 0.0 < inset.y < map.number("height")
+}
+
+// The markers on the map come before those in the list.
+fn Shown.markers(self) -> List<Spot> {
+  @svg.all("class", "stake")[..@plan.places.size].map(stake => stake.value("transform").points()[0])
+}
+
+test "each stake shades just the ground that it reaches, with a line at its rope's end" (
+  seed: u32,
+) {
+  (world, _) = World.with_paddock(seed)
+  shown = Shown.new(world.field, 3) else return
+  var rng = random.new(seed)
+  for i, place in shown.plan.places {
+    alone = World { ..world, field: Field { ..world.field, stake: place.stake } }
+    (stops, rope) = (alone.stops(), F64(place.rope))
+    paths = shown.svg.children("ground-{i + 1}").map(path => path.value("d"))
+    slices = paths.map(path => path.polygon())
+    for _ in 0..60 {
+      spot = place.stake.at.spot() + (vec2(rng.float(), rng.float()) - 0.5) * (2.1 * rope)
+      pixel = shown.canvas.pixel(spot)
+      if alone.distance_by(stops, spot) < rope {
+        expect shown.is_on_map(pixel) and slices.any(slice => depth_in(slice, pixel) > -rounding)
+      } else {
+        expect slices.all(slice => depth_in(slice, pixel) < rounding)
+      }
+    }
+
+    arcs = paths.filter(path => path.letters == "MLAZ").flat_map(path => copy path.numbers[2..])
+    expect shown.svg.all("class", "rim")[i].value("d").numbers == arcs
+  }
+}
+
+test "the paddock, beds, obstacles and stakes are drawn where they are" (seed: u32) {
+  field = World.with_paddock(seed).0.field
+  shown = Shown.new(field, 3) else return
+  paddock = shown.svg.only("id", "paddock")
+  expect paddock.value("points").points().all(pixel => shown.is_on_map(pixel))
+
+  polygons = [paddock]
+    + shown.svg.children("beds")
+    + shown.svg.elements.filter(element => element.get("class") is "building" | "post")
+  outlines = [shown.plan.paddock.outline]
+    + field.beds.map(bed => bed.outline)
+    + field.yard.obstacles.map(obstacle => obstacle.outline)
+  expect polygons.map(polygon => polygon.get("points"))
+    == outlines.map(outline => shown.canvas.points(outline))
+  for i, pixel in shown.markers() {
+    expect (pixel - shown.canvas.pixel(shown.plan.places[i].stake.at.spot())).length() < rounding
+  }
+}
+
+const roses = "stake: 9,5\nrope: 20\npaddock: 0,0 10,0 10,6 0,6\nbed Roses: 4,2 6,2 6,4 4,4"
+
+fn texts(elements: [Element]) -> List<Text> { elements.map(element => element.text) }
+
+test "the still picture has the total, and each stake's number, place and rope" {
+  svg = Svg.read(draw(Plan.new(Field.read(roses), 3)))
+  expect svg.only("class", "summary").text == "The plan grazes 50 of the paddock's 56 m²."
+  expect texts(svg.all("class", "badge")) == ["1", "2", "3", "1", "2", "3"]
+  expect texts(svg.visible("label", none)) == ["2 m", "Roses", "2.99 m", "2.99 m", "1.99 m"]
+  entries = svg.visible("entry", none)
+  expect texts(entries) == [
+    "9,3 on 2.99 m of rope: 22 m² fresh",
+    "1,3 on 2.99 m of rope: 22 m² fresh",
+    "5,0 on 1.99 m of rope: 6 m² fresh",
+  ]
+
+  expect entries.all(entry => entry.number("y") < svg.elements[0].number("height"))
+  expect not entries.any(entry => entries.any(other => entry.overprints(other)))
+}
+
+test "the stakes appear in order and stay, each in a new colour under the earlier grazing" {
+  svg = Svg.read(draw(Plan.new(Field.read(roses), 3)))
+  moments: List<(F64?, Int)> = [(0.0, 0), (0.3, 1), (0.6, 2), (0.9, 3), (0.999, 3), (none, 3)]
+  for (time, count) in moments {
+    grounds = svg.visible("ground", time)
+    expect grounds.map(ground => ground.get("id"))
+      == List.filled_by(count, i => "ground-{count - i}")
+    expect Set.of(grounds.map(ground => ground.get("fill"))).size == count
+    expect svg.visible("rim", time).size == count and svg.visible("stake", time).size == 2 * count
+    expect texts(svg.visible("entry", time)) == texts(svg.all("class", "entry")[..count])
+  }
+}
+
+test "the animation lasts as long as it's asked to, and a long plan is sped up" {
+  field = Field.read("stake: 0,0\nrope: 1\npaddock: 0,0 14,0 14,14 0,14")
+  expect draw(Plan.new(field, 9)).contains(`dur="20.00s"`)
+  expect draw(Plan.new(field, 49)).contains(`dur="75.00s"`)
+  expect draw(Plan.new(field, 49), 200.0).contains(`dur="200.00s"`)
+}
+
+test "a plan of no stakes still shows the paddock and its total" {
+  svg = draw(Plan.new(Field.read("stake: 0,0\nrope: 0.7\npaddock: 0,0 4,0 0,4"), 2))
+  expect svg.contains(`id="paddock"`) and svg.contains("The plan grazes 0 of")
+  expect not svg.contains("<animate") and not svg.contains("NaN")
+}
+
+test "no label of an obstacle or a rope covers a stake or another label" (seed: u32) {
+  shown = Shown.new(World.with_paddock(seed).0.field, 20) else return
+  labels = shown.svg.all("class", "label")
+
+  // The first is the scale bar's.
+  for label in labels[1..].filter(label => not label.text.starts_with("bed")) {
+    expect not shown.markers().any(pixel => label.covers(pixel, vec2(9.5, 9.5)))
+    expect not labels.any(other => label.overprints(other))
+  }
+}
