@@ -5,10 +5,13 @@ import system
 import ./field { Field }
 import ./metres
 import ./picture
+import ./plan { Plan }
+import ./plan_picture
 import ./report
 import ./survey { Survey }
 
 type Seconds = Int where it >= 1
+type Stakes = Int where it >= 1
 
 // Shows where a tethered goat can graze, and whether the garden is safe.
 data Options {
@@ -17,9 +20,12 @@ data Options {
   rope: Text?,            // try this many metres of rope, in place of the field's
   seconds: Seconds?,      // how long the animation lasts
   corners: Bool,          // list each catch and release
-}
+  plan: Stakes?,          // choose up to this many stakes in the paddock, one after another
+} where plan is none or not corners, "--corners can't go with --plan"
 
-Options is cli.Cli { field as "FIELD", out as "-o --out", rope as "--rope METRES" }
+Options is cli.Cli {
+  field as "FIELD", out as "-o --out", rope as "--rope METRES", plan as "--plan N"
+}
 
 table Trouble | exit_code: u8 {
   bad_field   | 1
@@ -89,9 +95,18 @@ fn run(options: Options) {
     }
   }
 
-  survey = Survey.new(field)
-  words = report.write(survey, lists_corners: options.corners)
-  deliver(picture.draw(survey, options.seconds.map(whole => F64(whole))), words, options.out)
+  seconds = options.seconds.map(whole => F64(whole))
+  if options.plan is some(wanted) {
+    plan = Plan.new(field, wanted) catch bad {
+      fail Failure { trouble: :bad_field, message: bad.message }
+    }
+
+    deliver(plan_picture.draw(plan, seconds), report.write_plan(plan), options.out)
+  } else {
+    survey = Survey.new(field)
+    words = report.write(survey, lists_corners: options.corners)
+    deliver(picture.draw(survey, seconds), words, options.out)
+  }
 }
 
 fn main() -> u8 {

@@ -60,6 +60,75 @@ test "without a plan, a paddock of any size changes nothing" with scenarios {
   })
 }
 
+test "a paddock stops neither the rope nor the goat" with scenarios {
+  field = "stake: 0,0\nrope: 5\npaddock: -1,-1 1,-1 1,1 -1,1\nbed Roses: 4,0 6,0 6,2\n"
+  expected = """
+    The goat is on 5 m of rope, staked at 0,0. It grazes about 78.540 m².
+
+    Going anticlockwise, it walks right round the stake, and the rope catches on nothing.
+    Going clockwise, it walks right round the stake, and the rope catches on nothing.
+
+    Roses: IN REACH, 4 m from the stake by the shortest way.
+    The garden is not safe. A rope of 3.99 m spares every bed.
+
+    """
+  with_tool(() => {
+    expect run_command("- -o goat.svg", input: field) == CommandResult { stdout: expected }
+  })
+}
+
+const home = """
+  stake: 0,0
+  rope: 30
+  paddock Home: -6,-3 6,-3 6,3 -6,3
+  building Barn: 1,-2 3,-2 3,3 1,3
+  bed Beans: 3,1 5,1 5,3 3,3
+  """
+
+test "a plan replaces the report and the picture, and follows --rope and --seconds" with scenarios {
+  with_tool(() => {
+    command = "- --plan 1 --rope 4.5 --seconds 12"
+    printed = run_command(command, input: home)
+    expect printed.stderr.lines() == [
+      "Stake 1: -2,0 on 4.5 m of rope grazes 43 m² of fresh grass.",
+      "The plan grazes 43 of the paddock's 58 m².",
+    ]
+
+    expect printed.stdout.contains(`id="paddock"`) and printed.stdout.contains(`dur="12.00s"`)
+    expect run_command("{command} -o plan.svg", input: home)
+      == CommandResult { stdout: printed.stderr }
+    expect read_file("plan.svg") == printed.stdout
+    expect run_command("- --plan 2 --rope 0.7", input: home).exit_code == 0
+  })
+}
+
+test "each stake and rope that a plan prints is accepted and safe on its own" with scenarios {
+  with_tool(() => {
+    lines = run_command("- --plan 9", input: home).stderr
+    for line in lines.lines() {
+      ["Stake", _, at, "on", rope, ..] = line.words().list()[..] else continue
+      alone = run_command("- --rope {rope}", input: home.replace("stake: 0,0", "stake: {at}"))
+      expect alone.exit_code == 0 and alone.stderr.contains("The garden is safe.")
+    }
+  })
+}
+
+test "a plan needs a small enough paddock, a whole number and no --corners" with scenarios {
+  with_tool(() => {
+    for paddock in ["", "paddock: 0,0 100.001,0 0,4\n"] {
+      refused = run_command("- -o plan.svg --plan 1", input: "stake: 0,0\nrope: 5\n" + paddock)
+      expect refused.exit_code == 1 and refused.stdout == "" and refused.stderr.contains("paddock")
+    }
+
+    for words in ["0", "-1", "1.5", "two", "", "2 --corners"] {
+      refused = run_command("- -o plan.svg --plan {words}", input: home)
+      expect refused.exit_code == 2 and refused.stdout == ""
+    }
+
+    expect read_file("plan.svg") is none
+  })
+}
+
 test "each kind of trouble has its exit code" with scenarios {
   with_tool(() => {
     expect run_command("-", input: "rope: 1\nrope: 2")
