@@ -16,6 +16,11 @@ pub fn Label.new(pixel: Spot, words: Str) -> Label {
   Label { at: vec2(width / 2.0 + from_middle.clamp(-room, room), pixel.y), words }
 }
 
+pub fn Label.of_bed(canvas: Canvas, outline: Outline, words: Str) -> Label {
+  box = Box.of(outline)
+  Label.new(canvas.pixel(vec2(box.centre().x, box.high.y)) - vec2(0.0, 7.0), words)
+}
+
 // A name goes in the middle of its shape if it fits, or else below it.
 pub fn Label.of_shape(canvas: Canvas, outline: Outline, name: Str) -> Label {
   box = Box.of(outline)

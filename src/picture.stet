@@ -80,15 +80,13 @@ fn nearest_way(canvas: Canvas, survey: Survey) -> Text {
 fn bed_labels(canvas: Canvas, survey: Survey) -> List<Label> {
   var found = List<Label>()
   for i, bed in survey.field.beds {
-    box = Box.of(bed.outline)
     distance = if survey.ways[i] is some(way) {
       ", {metres.show_micrometres(way.length)} m"
     } else {
       ""
     }
 
-    above = canvas.pixel(vec2(box.centre().x, box.high.y)) - vec2(0.0, 7.0)
-    found.push(Label.new(above, bed.name + distance))
+    found.push(Label.of_bed(canvas, bed.outline, bed.name + distance))
   }
 
   found

@@ -4,6 +4,7 @@ import vectors { vec2 }
 import ./animation { shown_from }
 import ./canvas { Box, Canvas, escaped, map_width, margin, pair, text_at, width }
 import ./catches
+import ./field { Bed }
 import ./film { Schedule }
 import ./geometry { Spot }
 import ./label { Label, obstacle_labels }
@@ -102,10 +103,16 @@ fn Sheet.rope_label(self, place: Place, taken: [Box]) -> Label? {
   try choices.first_where(label => label.is_clear_of(taken))
 }
 
+// Above the bed, as in the walk's picture, unless a stake is there.
+fn Sheet.bed_label(self, bed: Bed, stakes: [Box]) -> Label {
+  above = Label.of_bed(@canvas, bed.outline, bed.name)
+  if above.is_clear_of(stakes) { above } else { Label.of_shape(@canvas, bed.outline, bed.name) }
+}
+
 fn Sheet.labels_and_stakes(self) -> Text {
   (field, places) = (@plan.field, @plan.places)
-  on_beds = field.beds.map(bed => Label.of_shape(@canvas, bed.outline, bed.name))
   var taken = places.map(place => Box.about(@stake_pixel(place), marker_radius))
+  on_beds = field.beds.map(bed => @bed_label(bed, taken))
   taken.append(on_beds.map(label => label.box()) + [ScaleBar.new(@canvas).label.box()])
 
   var ropes = List<Label?>()

@@ -127,3 +127,13 @@ test "no label of an obstacle or a rope covers a stake or another label" (seed: 
     expect not labels.any(other => label.overprints(other))
   }
 }
+
+test "a bed's name is above it, unless a stake is there" {
+  (south, is_above) = each((9, true), (1, false))
+  field = "stake: 0,0\nrope: 1\nbed Roses: -9,-30 9,-30 9,0.2 -9,0.2\n"
+  paddock = "paddock: -0.5,{south} 0.5,{south} 0.5,60 -0.5,60"
+  shown = Shown.new(Field.read(field + paddock), 99) else panic("there's grass")
+  top = shown.canvas.pixel(vec2(0.0, 200.0)).y
+  expect shown.svg.all("class", "label")
+    .any(label => label.text == "Roses" and (label.number("y") < top) == is_above)
+}
