@@ -73,7 +73,7 @@ fn natural_seconds(lap: Lap, scale: F64) -> List<F64> {
   seconds
 }
 
-fn distance(move: Move) -> F64 {
+pub fn distance(move: Move) -> F64 {
   match move.rim {
     :arc => angle_between(move.from, move.to).abs() * move.to.length()
     :wall => (move.to - move.from).length()
@@ -81,7 +81,7 @@ fn distance(move: Move) -> F64 {
 }
 
 // Where the goat is part of the way through a move.
-fn spot_during(move: Move, share: F64) -> Spot {
+pub fn spot_during(move: Move, share: F64) -> Spot {
   if move.rim is :wall { return move.from.mix(move.to, share) }
   angle = angle_between(move.from, move.to) * share
   move.from * angle.cos() + vec2(-move.from.y, move.from.x) * angle.sin()

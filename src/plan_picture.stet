@@ -3,7 +3,6 @@
 import vectors { vec2 }
 import ./animation { shown_from }
 import ./canvas { Box, Canvas, escaped, map_width, margin, pair, text_at, width }
-import ./catches
 import ./field { Bed }
 import ./film { Schedule }
 import ./geometry { Spot }
@@ -11,10 +10,8 @@ import ./label { Label, obstacle_labels }
 import ./metres
 import ./picture { ScaleBar, art }
 import ./plan { Place, Plan }
+import ./reach { Reach }
 import ./report
-import ./tether { Move }
-import ./view { View }
-import ./yard { Yard }
 
 table Colour | ground: Str | ink: Str {
   straw      | "#f5e08c"   | "#8a6d00"
@@ -32,23 +29,14 @@ fn Colour.of(index: Size) -> Colour { Colour.all[index % Colour.all.size] }
 const marker_radius = 9.0
 const row_height = 24.0
 
-// The slices of ground that the goat can reach from a place, in the paddock or out of it.
-fn reach(place: Place, yard: Yard) -> List<Move> {
-  catches.swings(yard, place.stake, place.rope).flat_map(swing => {
-    pivot = swing.pivot.at
-    View.new(yard, pivot, swing.sector, F64(swing.free) / 1000.0).slices.map(slice => {
-      Move { pivot, from: slice.from, to: slice.to, rim: slice.rim, is_grazing: true }
-    })
-  })
-}
-
 // `reaches` has one for each of the plan's places.
-data Sheet { plan: read Plan, reaches: List<List<Move>>, canvas: Canvas, schedule: Schedule }
+data Sheet { plan: read Plan, reaches: List<Reach>, canvas: Canvas, schedule: Schedule }
 
 fn Sheet.new(plan: Plan, seconds: F64?) -> Sheet {
-  reaches = plan.places.map(place => reach(place, plan.field.yard))
+  reaches = plan.places.map(place => Reach.new(place, plan.field.yard))
   fence = Box.of(plan.paddock.outline)
-  canvas = Canvas.around(reaches.join([]), plan.field, also: [fence.low, fence.high])
+  grazing = reaches.flat_map(reach => reach.slices)
+  canvas = Canvas.around(grazing, plan.field, also: [fence.low, fence.high])
   Sheet { plan, reaches, canvas, schedule: Schedule.new(plan.places.size, seconds) }
 }
 
@@ -64,7 +52,8 @@ fn Sheet.in_turn(self, part: fn(Size) -> Text) -> List<Text> {
 // Each slice is stroked too, or hairlines would show between them.
 fn Sheet.ground(self) -> Text {
   layers = @in_turn(i => {
-    slices = @reaches[i].map(move => "<path d=\"{@canvas.swept(move, move.to)}\"/>\n").join("")
+    slices =
+      @reaches[i].slices.map(move => "<path d=\"{@canvas.swept(move, move.to)}\"/>\n").join("")
     paint = "fill=\"{Colour.of(i).ground}\" stroke=\"{Colour.of(i).ground}\""
     "<g id=\"ground-{i + 1}\" class=\"ground\" {paint}>\n{slices}</g>\n"
   })
@@ -75,7 +64,8 @@ fn Sheet.ground(self) -> Text {
 // The end of each rope, which shows how far it goes over earlier grazing.
 fn Sheet.rims(self) -> Text {
   rims = @in_turn(i => {
-    arcs = @reaches[i].filter(move => move.rim is :arc).map(move => @canvas.rim(move)).join("")
+    edge = @reaches[i].edge(1.0 / @canvas.scale, @plan.field.yard)
+    arcs = edge.map(move => @canvas.rim(move)).join("")
     "<path class=\"rim\" d=\"{arcs}\" fill=\"none\" stroke=\"{Colour.of(i).ink}\"/>\n"
   })
 

@@ -1,7 +1,7 @@
 import random
 import ./field { Field }
 import ./model { World }
-import ./viewer { Element, Svg, depth_in }
+import ./viewer { Element, Svg, Value, depth_in }
 
 // Positions are written to a tenth of a pixel, and an arc goes by three of them.
 const rounding = 0.15
@@ -26,17 +26,14 @@ fn Shown.markers(self) -> List<Spot> {
   @svg.all("class", "stake")[..@plan.places.size].map(stake => stake.value("transform").points()[0])
 }
 
-test "each stake shades just the ground that it reaches, with a line at its rope's end" (
-  seed: u32,
-) {
+test "each stake shades just the ground that it reaches" (seed: u32) {
   (world, _) = World.with_paddock(seed)
   shown = Shown.new(world.field, 3) else return
   var rng = random.new(seed)
   for i, place in shown.plan.places {
     alone = World { ..world, field: Field { ..world.field, stake: place.stake } }
     (stops, rope) = (alone.stops(), F64(place.rope))
-    paths = shown.svg.children("ground-{i + 1}").map(path => path.value("d"))
-    slices = paths.map(path => path.polygon())
+    slices = shown.svg.children("ground-{i + 1}").map(path => path.value("d").polygon())
     for _ in 0..60 {
       spot = place.stake.at.spot() + (vec2(rng.float(), rng.float()) - 0.5) * (2.1 * rope)
       pixel = shown.canvas.pixel(spot)
@@ -46,8 +43,15 @@ test "each stake shades just the ground that it reaches, with a line at its rope
         expect slices.all(slice => depth_in(slice, pixel) < rounding)
       }
     }
+  }
+}
 
-    arcs = paths.filter(path => path.letters == "MLAZ").flat_map(path => copy path.numbers[2..])
+test "each stake's line runs along the edge of its ground" (seed: u32) {
+  field = World.with_paddock(seed).0.field
+  shown = Shown.new(field, 3) else return
+  for i, place in shown.plan.places {
+    edge = Reach.new(place, field.yard).edge(1.0 / shown.canvas.scale, field.yard)
+    arcs = edge.flat_map(part => copy Value.read(shown.canvas.swept(part, part.to)).numbers[2..])
     expect shown.svg.all("class", "rim")[i].value("d").numbers == arcs
   }
 }

@@ -1,0 +1,57 @@
+// The ground that the goat can reach from one of a plan's stakes, in the paddock or out of it.
+import ./catches { Swing }
+import ./film
+import ./geometry { Coordinate, Point, Spot }
+import ./plan { Place }
+import ./tether { Move }
+import ./view { View }
+import ./yard { Yard }
+
+// The slices overlap where the goat can get to grass by several ways.
+pub type Reach { swings: List<Swing>, pub readonly slices: List<Move> }
+
+pub fn Reach.new(place: Place, yard: Yard) -> Reach {
+  swings = catches.swings(yard, place.stake, place.rope)
+  slices = swings.flat_map(swing => {
+    pivot = swing.pivot.at
+    View.new(yard, pivot, swing.sector, F64(swing.free) / 1000.0).slices.map(slice => {
+      Move { pivot, from: slice.from, to: slice.to, rim: slice.rim, is_grazing: true }
+    })
+  })
+
+  Reach { swings, slices }
+}
+
+// None if it's more than 1,000 km out.
+fn nearest_point(spot: Spot) -> Point? {
+  (x, y) = (try spot.x.round().to_int(), try spot.y.round().to_int())
+  Point { x: try Coordinate.of(x), y: try Coordinate.of(y) }
+}
+
+// Whether another way takes the goat a millimetre beyond this part of an arc.
+fn Reach.goes_past(self, arc: Move, share: F64, yard: Yard) -> Bool {
+  end = film.spot_during(arc, share)
+  beyond = nearest_point(arc.pivot.spot() + end + end.normalize_or_zero()) else return false
+  @swings.any(swing => swing.touches(beyond, yard))
+}
+
+// The arcs at the very edge of the ground, cut to the nearest `step` millimetres along them.
+pub fn Reach.edge(self, step: F64, yard: Yard) -> List<Move> {
+  var parts = List<Move>()
+  for arc in @slices.filter(slice => slice.rim is :arc) {
+    count = (film.distance(arc) / step).ceil().to_int() else panic("an arc fits on the map")
+    var was_edge = false
+    for i in 0..count {
+      (start, end) = (F64(i) / F64(count), F64(i + 1) / F64(count))
+      is_edge = not @goes_past(arc, (start + end) / 2.0, yard)
+      if is_edge and not was_edge {
+        parts.push(Move { ..arc, from: film.spot_during(arc, start) })
+      }
+
+      if is_edge { parts[parts.size - 1].to = film.spot_during(arc, end) }
+      was_edge = is_edge
+    }
+  }
+
+  parts
+}

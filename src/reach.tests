@@ -1,0 +1,32 @@
+import ./model { World }
+
+// In millimetres.
+const step = 40.0
+
+test "the edge is just where the shortest way uses up the rope" (seed: u32) {
+  world = World.random(seed)
+  (field, stops) = (world.field, world.stops())
+  reach = Reach.new(Place { stake: field.stake, rope: field.rope, fresh: [] }, field.yard)
+  edge = reach.edge(step, field.yard)
+  for part in edge {
+    spot = part.pivot.spot() + film.spot_during(part, 0.3)
+    expect world.distance_by(stops, spot) > F64(field.rope) - step
+  }
+
+  for arc in reach.slices.filter(slice => slice.rim is :arc and film.distance(slice) > 4.0 * step) {
+    spots = List.filled_by(
+      9,
+      i => film.spot_during(arc, 0.5 + F64(i - 4) / 4.0 * step / film.distance(arc)),
+    )
+    if spots.any(
+      spot => world.distance_by(stops, arc.pivot.spot() + spot) < F64(field.rope) - 0.1
+    ) {
+      continue
+    }
+
+    expect edge.any(
+      part => part.pivot == arc.pivot
+        and model.is_in_slice(spots[4] * 0.99, part.from, part.to, true)
+    )
+  }
+}
