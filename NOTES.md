@@ -38,6 +38,6 @@
 - The field's own stake has to be one that's accepted, but may be outside the paddock or in a bed.
 - A place may be walled off from the stake before it, since the goat is led there.
 - A paddock that's missing or too large is reported with no line. An N of 2^63 or more is a bad command line.
-- Ground has the colour of the first stake to reach it, and a line in each stake's colour marks where its rope ends. The colours repeat after eight stakes.
+- Ground has the colour of the first stake to reach it, and a line in each stake's colour marks where its rope ends. After eight stakes, each reuses the colour that's farthest away.
 - A list under the map has each stake's place, rope and fresh grass. The rope's length is also beside the stake on the map, if there's room.
 - Each stake takes two seconds of the animation, or less if that would pass the 75.

@@ -24,20 +24,41 @@ table Colour | ground: Str | ink: Str {
   grey       | "#ccd2d9"   | "#3d4650"
 }
 
-fn Colour.of(index: Size) -> Colour { Colour.all[index % Colour.all.size] }
+// Once every colour is used, a stake takes the one whose ground is farthest from its own.
+fn colours_for(places: [Place]) -> List<Colour> {
+  var colours = List<Colour>()
+  for place in places {
+    var gaps = List.filled(Colour.all.size, F64.infinity())
+    for i, colour in colours {
+      apart = place.stake.at.to(places[i].stake.at).vector().length()
+      gaps[Int(colour)] = min(gaps[Int(colour)], apart - F64(places[i].rope))
+    }
+
+    colours.push(Colour.all.min_by(colour => -gaps[Int(colour)]) else panic("there are colours"))
+  }
+
+  colours
+}
 
 const marker_radius = 9.0
 const row_height = 24.0
 
-// `reaches` has one for each of the plan's places.
-data Sheet { plan: read Plan, reaches: List<Reach>, canvas: Canvas, schedule: Schedule }
+// `reaches` and `colours` have one for each of the plan's places.
+data Sheet {
+  plan: read Plan,
+  reaches: List<Reach>,
+  colours: List<Colour>,
+  canvas: Canvas,
+  schedule: Schedule,
+}
 
 fn Sheet.new(plan: Plan, seconds: F64?) -> Sheet {
   reaches = plan.places.map(place => Reach.new(place, plan.field.yard))
   fence = Box.of(plan.paddock.outline)
   grazing = reaches.flat_map(reach => reach.slices)
   canvas = Canvas.around(grazing, plan.field, also: [fence.low, fence.high])
-  Sheet { plan, reaches, canvas, schedule: Schedule.new(plan.places.size, seconds) }
+  schedule = Schedule.new(plan.places.size, seconds)
+  Sheet { plan, reaches, colours: colours_for(plan.places), canvas, schedule }
 }
 
 // Draws something for each stake, to appear when that stake does.
@@ -54,7 +75,7 @@ fn Sheet.ground(self) -> Text {
   layers = @in_turn(i => {
     slices =
       @reaches[i].slices.map(move => "<path d=\"{@canvas.swept(move, move.to)}\"/>\n").join("")
-    paint = "fill=\"{Colour.of(i).ground}\" stroke=\"{Colour.of(i).ground}\""
+    paint = "fill=\"{@colours[i].ground}\" stroke=\"{@colours[i].ground}\""
     "<g id=\"ground-{i + 1}\" class=\"ground\" {paint}>\n{slices}</g>\n"
   })
 
@@ -66,17 +87,17 @@ fn Sheet.rims(self) -> Text {
   rims = @in_turn(i => {
     edge = @reaches[i].edge(1.0 / @canvas.scale, @plan.field.yard)
     arcs = edge.map(move => @canvas.rim(move)).join("")
-    "<path class=\"rim\" d=\"{arcs}\" fill=\"none\" stroke=\"{Colour.of(i).ink}\"/>\n"
+    "<path class=\"rim\" d=\"{arcs}\" fill=\"none\" stroke=\"{@colours[i].ink}\"/>\n"
   })
 
   rims.join("")
 }
 
-fn marker(pixel: Spot, index: Size) -> Text {
+fn Sheet.marker(self, pixel: Spot, index: Size) -> Text {
   size = if index + 1 < 100 { 11 } else { 8 }
   """
     <g class="stake" transform="translate({pair(pixel)})">
-    <circle r="{marker_radius}" fill="{Colour.of(index).ink}" stroke="#fffaf0"/>
+    <circle r="{marker_radius}" fill="{@colours[index].ink}" stroke="#fffaf0"/>
     <text class="badge" y=".36em" style="font-size: {size}px">{index + 1}</text></g>
 
     """
@@ -113,7 +134,7 @@ fn Sheet.labels_and_stakes(self) -> Text {
   }
 
   names = (obstacle_labels(@canvas, field.yard, taken) + on_beds).map(label => label.svg())
-  stakes = @in_turn(i => marker(@stake_pixel(places[i]), i) + (ropes[i]?.svg() else ""))
+  stakes = @in_turn(i => @marker(@stake_pixel(places[i]), i) + (ropes[i]?.svg() else ""))
   (names + stakes).join("")
 }
 
@@ -139,7 +160,7 @@ fn Sheet.list(self) -> Text {
     place = @plan.places[i]
     left = vec2(margin + F64(i / @row_count()) * map_width / 2.0, @row_middle(i % @row_count()))
     words = "{report.stake_and_rope(place)}: {place.fresh.size} m² fresh"
-    marker(left + vec2(marker_radius, 0.0), i) + text_at(left + vec2(26.0, 5.0), "entry", words)
+    @marker(left + vec2(marker_radius, 0.0), i) + text_at(left + vec2(26.0, 5.0), "entry", words)
   })
 
   entries.join("")

@@ -141,3 +141,15 @@ test "a bed's name is above it, unless a stake is there" {
   expect shown.svg.all("class", "label")
     .any(label => label.text == "Roses" and (label.number("y") < top) == is_above)
 }
+
+test "when the colours run out, stakes that are side by side still differ" {
+  field = Field.read("stake: 0,0\nrope: 1\npaddock: 0,0 {each(6, 8, 9, 10)},0 10,8 0,8")
+  places = Plan.new(field, 99).places
+  colours = colours_for(places)
+  for i, place in places {
+    for j, earlier in places[..i] {
+      expect colours[i] != colours[j]
+        or not place.stake.at.to(earlier.stake.at).is_within(2_000_000)
+    }
+  }
+}
