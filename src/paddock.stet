@@ -43,7 +43,16 @@ fn is_grass(point: Point, field: Field) -> Bool {
     )
 }
 
+// Whether reading the field would give this stake, if that's where its own was.
+pub spec fn is_accepted(stake: Anchor, field: Field) -> Bool {
+  field.stake_at(stake.at) returns _ and field.stake_at(stake.at) == stake
+}
+
 pub fn Paddock.of(field: Field) -> Paddock {
+  claim if succeeds {
+    every stake in result.stakes { is_accepted(stake, field) }
+  }
+
   outline = field.paddock else fail BadPaddock.missing
   span = outline.bounds.low.to(outline.bounds.high)
   if max(span.x, span.y) > max_span { fail BadPaddock.too_large }

@@ -5,11 +5,30 @@ import ./clearance { Clearance }
 import ./field { Field }
 import ./geometry { Point }
 import ./metres { Length }
-import ./paddock { Paddock, Square }
+import ./paddock { Paddock, Square, is_accepted }
+import ./survey { spares_the_beds }
 import ./yard { Anchor, Yard }
 
 // `fresh` is the squares that the goat grazes from here, and from no earlier stake.
 pub data Place { stake: Anchor, rope: Length, fresh: List<Square> }
+
+// On their own, the stake is accepted and the garden is safe. The rope is no longer than the
+// field's.
+spec fn is_allowed(stake: Anchor, rope: Int, field: Field) -> Bool {
+  is_accepted(stake, field)
+    and rope <= field.rope
+    and spares_the_beds(rope, Field { ..field, stake })
+}
+
+spec fn shares_no_grass(a: Place, b: Place) -> Bool {
+  every square in a.fresh { not b.fresh.has(square) }
+}
+
+spec fn counts_grass_once(places: [Place]) -> Bool {
+  every i, place in places {
+    every earlier in places[..i] { shares_no_grass(place, earlier) }
+  }
+}
 
 pub type Plan {
   pub readonly field: Field,
@@ -17,9 +36,14 @@ pub type Plan {
   pub readonly wanted: Int,
   pub readonly places: List<Place>,  // In the order that they're used.
 }
+  claim every place in @places { is_allowed(place.stake, place.rope, @field) }
+  claim counts_grass_once(@places)
 
 // None if the advice is to move the stake.
 fn rope_at(stake: Anchor, clearance: Clearance, field: Field) -> Length? {
+  proved require clearance.is_for(field)
+  claim if result is some(rope) and is_accepted(stake, field) { is_allowed(stake, rope, field) }
+
   match clearance.advice(stake, field) {
     :rope(suggested) => min(suggested, field.rope)
     :any_rope => field.rope
@@ -39,6 +63,9 @@ fn squares_in_reach(stake: Anchor, rope: Length, centres: [Point], yard: Yard) -
 
 // Every place, as it is before any grass is grazed.
 fn all_places(field: Field, paddock: Paddock) -> List<Place> {
+  proved require every stake in paddock.stakes { is_accepted(stake, field) }
+  claim every place in result { is_allowed(place.stake, place.rope, field) }
+
   clearance = Clearance.new(field)
   ropes = parallel.map(paddock.stakes, stake => (stake, rope_at(stake, clearance, field)))
   parallel.map(ropes.filter_map(((stake, rope)) => (stake, try rope)), ((stake, rope)) => {
@@ -52,8 +79,23 @@ fn Place.rank(self, previous: Point) -> (Int, Int, Int, Int) {
   (-@fresh.size, step.dot(step), @stake.at.x, @stake.at.y)
 }
 
+// Whether `after` is the place `before`, with some of its grass gone.
+spec fn remains_of(after: Place, before: Place) -> Bool {
+  after.stake == before.stake
+    and after.rope == before.rope
+    and every square in after.fresh { before.fresh.has(square) }
+}
+
 // Takes these squares from every place, and drops the places that are left with none.
 fn graze(edit places: List<Place>, squares: [Square], square_count: Size) {
+  claim every place in places {
+    any before in old places { remains_of(place, before) }
+  }
+
+  claim every place in places {
+    every square in place.fresh { not squares.has(square) }
+  }
+
   var is_grazed = List.filled(square_count, false)
   for square in squares { is_grazed[square] = true }
   for edit place in places { place.fresh.retain(square => not is_grazed[square]) }
@@ -61,8 +103,28 @@ fn graze(edit places: List<Place>, squares: [Square], square_count: Size) {
 }
 
 fn choose(take places: List<Place>, start: Point, wanted: Int, square_count: Size) -> List<Place> {
+  claim every place in result {
+    any before in old places { remains_of(place, before) }
+  }
+
+  claim counts_grass_once(result)
+
   var chosen = List<Place>()
   while chosen.size < wanted {
+    invariant every place in places {
+      any before in old places { remains_of(place, before) }
+    }
+
+    invariant every place in chosen {
+      any before in old places { remains_of(place, before) }
+    }
+
+    invariant every place in places {
+      every earlier in chosen { shares_no_grass(place, earlier) }
+    }
+
+    invariant counts_grass_once(chosen)
+
     previous = chosen.last()?.stake.at else start
     best = places.min_by(place => place.rank(previous)) else break
     if best.fresh.is_empty() { break }
@@ -75,6 +137,8 @@ fn choose(take places: List<Place>, start: Point, wanted: Int, square_count: Siz
 
 // It has fewer than `wanted` stakes if the fresh grass in safe reach runs out.
 pub fn Plan.new(take field: Field, wanted: Int) -> Plan {
+  claim if succeeds { identical(result.field, old field) }
+
   paddock = Paddock.of(field)
   places = choose(all_places(field, paddock), field.stake.at, wanted, paddock.centres.size)
   Plan { field, paddock, wanted, places }
