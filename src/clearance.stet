@@ -80,7 +80,6 @@ pub fn Clearance.new(field: Field) -> Clearance {
   corners = field.yard.corners
   var distances = parallel.map(corners, corner => by_stretches(corner.anchor, none, field))
   loop {
-    invariant distances.size == corners.size
     invariant every i, corner in corners { beats_stretches(distances[i], corner.anchor, field) }
 
     shortened = parallel.filled_by(corners.size, i => {

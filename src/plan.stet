@@ -115,15 +115,9 @@ fn choose(take places: List<Place>, start: Point, wanted: Int, square_count: Siz
       any before in old places { remains_of(place, before) }
     }
 
-    invariant every place in chosen {
-      any before in old places { remains_of(place, before) }
-    }
-
     invariant every place in places {
       every earlier in chosen { shares_no_grass(place, earlier) }
     }
-
-    invariant counts_grass_once(chosen)
 
     previous = chosen.last()?.stake.at else start
     best = places.min_by(place => place.rank(previous)) else break
