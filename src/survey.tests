@@ -1,6 +1,10 @@
 import random
+import ./geometry { Point, whole_turn }
 import ./picture
+import ./plan { Plan }
+import ./plan_picture
 import ./report
+import ./routes { Routes }
 
 // Millimetres to a step of the grid.
 table Scale | step: Int {
@@ -55,5 +59,30 @@ test "at any scale, the goat keeps out of a bed that's called safe" (seed: u32, 
   if survey.advice() is :rope(millimetres) and metres.Length.of(millimetres) is some(rope) {
     shortened = Survey.new(Field { ..survey.field, rope })
     expect shortened.is_safe() and not nibbles(shortened)
+  }
+}
+
+fn gets_to(point: Point, routes: Routes, field: Field) -> Bool {
+  any i, anchor in routes.anchors {
+    routes.distances[i] is some(so_far)
+      and so_far + anchor.at.to(point).length_at_least() <= field.rope * 1000
+      and field.yard.is_clear(anchor, Anchor { at: point, open: whole_turn })
+  }
+}
+
+test "at any scale, each planned stake is safe and gets to the grass that it counts" (
+  seed: u32,
+  scale: Scale,
+) {
+  paddock = Field.read("stake: 0,0\nrope: 1\npaddock: -3,-3 3,-3 3,3 -3,3").paddock
+  plan =
+    Plan.new(Field { ..nudged_field(seed, scale), paddock, rope: max(3000, 9 * scale.step) }, 3)
+  svg = plan_picture.draw(plan)
+  expect not svg.contains("NaN") and not svg.contains("Infinity")
+  for place in plan.places {
+    alone = Survey.new(Field { ..plan.field, stake: place.stake, rope: place.rope })
+    expect alone.is_safe() and not nibbles(alone)
+    routes = Routes.new(alone.field.yard, place.stake)
+    expect place.fresh.all(square => gets_to(plan.paddock.centres[square], routes, alone.field))
   }
 }

@@ -22,3 +22,28 @@ bed: 1000000,1000000 999999,1000000 1000000,999999
 FIELD
 grep -q 'tires of winding' report
 grep -q 'The garden is safe.' report
+
+# Seven stakes for the smallholding have to take under ten seconds.
+timeout 10 "$PROGRAM" - --plan 7 -o plan.svg > report <<FIELD
+stake: 0,0
+rope: 13
+building Barn: 3,2 10,2 10,7 3,7
+building Hen house: -7,-5 -4,-6 -3,-3.5 -6,-2.5
+post Apple tree: -4,5 radius 0.5
+post Trough: 6,-5 radius 0.8
+bed Roses: 5,7 9,7 9,9 5,9
+bed Cabbages: -14,-8 -10,-9 -9,-6 -13,-5
+bed Beans: 14,-3 17,-3 17,3 14,3
+paddock: -20,-15 20,-15 20,15 -20,15
+FIELD
+grep -q "The plan grazes 1055 of the paddock's 1112 m²." report
+
+# The largest paddock, at the edge of the field, with thousands of stakes and with the longest rope.
+for rope in 1 1000000; do
+  "$PROGRAM" - --plan 1000000 -o plan.svg > report <<FIELD
+stake: -1000000,-1000000
+rope: $rope
+paddock: 999900,999900 1000000,999900 1000000,1000000 999900,1000000
+FIELD
+  grep -q "The plan grazes 10000 of the paddock's 10000 m²." report
+done
