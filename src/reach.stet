@@ -22,17 +22,22 @@ pub fn Reach.new(place: Place, yard: Yard) -> Reach {
   Reach { swings, slices }
 }
 
-// None if it's more than 1,000 km out.
-fn nearest_point(spot: Spot) -> Point? {
-  (x, y) = (try spot.x.round().to_int(), try spot.y.round().to_int())
-  Point { x: try Coordinate.of(x), y: try Coordinate.of(y) }
+// The four points of the grid round a spot, apart from any that are more than 1,000 km out.
+fn points_round(spot: Spot) -> List<Point> {
+  [(0, 0), (0, 1), (1, 0), (1, 1)].filter_map(((east, north)) => {
+    (x, y) = (try spot.x.floor().to_int(), try spot.y.floor().to_int())
+    Point { x: try Coordinate.of(x + east), y: try Coordinate.of(y + north) }
+  })
 }
 
-// Whether another way takes the goat a millimetre beyond this part of an arc.
+// In micrometres. It's more than the distance from a spot to any of the points round it.
+const to_spare = 2000
+
+// Whether another way takes the goat to this part of an arc with rope to spare.
 fn Reach.goes_past(self, arc: Move, share: F64, yard: Yard) -> Bool {
-  end = film.spot_during(arc, share)
-  beyond = nearest_point(arc.pivot.spot() + end + end.normalize_or_zero()) else return false
-  @swings.any(swing => swing.touches(beyond, yard))
+  points_round(arc.pivot.spot() + film.spot_during(arc, share)).any(point => {
+    @swings.any(swing => Swing { ..swing, free: swing.free - to_spare }.touches(point, yard))
+  })
 }
 
 // The arcs at the very edge of the ground, cut to the nearest `step` millimetres along them.

@@ -3,8 +3,7 @@ import ./model { World }
 // In millimetres.
 const step = 40.0
 
-test "the edge is just where the shortest way uses up the rope" (seed: u32) {
-  world = World.random(seed)
+fn check_edge(world: World) {
   (field, stops) = (world.field, world.stops())
   reach = Reach.new(Place { stake: field.stake, rope: field.rope, fresh: [] }, field.yard)
   edge = reach.edge(step, field.yard)
@@ -29,4 +28,12 @@ test "the edge is just where the shortest way uses up the rope" (seed: u32) {
         and model.is_in_slice(spots[4] * 0.99, part.from, part.to, true)
     )
   }
+}
+
+test "the edge is just where the shortest way uses up the rope" (seed: u32) {
+  check_edge(World.random(seed))
+}
+
+test "an inner arc that brushes a wall isn't part of the edge" {
+  check_edge(World.random(544_306_531))
 }
