@@ -43,6 +43,9 @@ fn colours_for(places: [Place]) -> List<Colour> {
 const marker_radius = 9.0
 const row_height = 24.0
 
+// Without this, a browser prints only the stakes that have appeared so far.
+const print_style = `<style>@media print { g { visibility: visible !important } }</style>`
+
 // `reaches` and `colours` have one for each of the plan's places.
 data Sheet {
   plan: read Plan,
@@ -178,7 +181,8 @@ pub fn draw(plan: Plan, seconds: F64? = none) -> Text {
   """
     <svg xmlns="http://www.w3.org/2000/svg" width="{width}" height="{height}" viewBox="0 0 {width} {height}">
     <title>{escaped(total)}</title>
-    {art}<rect width="{width}" height="{height}" fill="#fff"/>
+    {art}{print_style}
+    <rect width="{width}" height="{height}" fill="#fff"/>
     {heading}<clipPath id="map"><rect {map} rx="12"/></clipPath>
     <g clip-path="url(#map)">
     <rect {map} fill="#f6f6f0"/>

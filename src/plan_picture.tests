@@ -108,6 +108,12 @@ test "the stakes appear in order and stay, each in a new colour under the earlie
   }
 }
 
+test "printing shows every stake, whenever it's done" {
+  svg = Svg.read(draw(Plan.new(Field.read(roses), 3)))
+  expect texts(svg.elements).has(`@media print { g { visibility: visible !important } }`)
+  expect svg.elements.all(element => element.animations.is_empty() or element.name == "g")
+}
+
 test "the animation lasts as long as it's asked to, and a long plan is sped up" {
   field = Field.read("stake: 0,0\nrope: 1\npaddock: 0,0 14,0 14,14 0,14")
   expect draw(Plan.new(field, 9)).contains(`dur="20.00s"`)
