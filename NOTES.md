@@ -39,5 +39,5 @@
 - A place may be walled off from the stake before it, since the goat is led there.
 - A paddock that's missing or too large is reported with no line. An N of 2^63 or more is a bad command line.
 - Ground has the colour of the first stake to reach it, and a line in each stake's colour marks where its rope ends. After eight stakes, each reuses the colour that's farthest away.
-- A list under the map has each stake's place, rope and fresh grass. The rope's length is also beside the stake on the map, if there's room.
+- A list under the map has each stake's place, rope and fresh grass. The rope's length is also beside the stake on the map, if there's room. Where stakes are close, a later one's number covers an earlier one's.
 - Each stake takes two seconds of the animation, or less if that would pass the 75.

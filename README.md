@@ -27,6 +27,7 @@ The goat is a point at the rope's end, so **measure the rope to its mouth**. exa
 | `--rope 9.61` | Tries another rope. |
 | `--seconds 60` | Sets how long the animation lasts. |
 | `--corners` | Lists each catch and release. |
+| `--plan 7` | Chooses up to seven stakes in turn. It can't go with `--corners`. |
 
 It exits with 0 whether or not the garden is safe, 1 for a mistake in the field, 2 for a bad command line or a file that it can't read, and 3 if it can't write.
 
@@ -38,10 +39,37 @@ It exits with 0 whether or not the garden is safe, 1 for a mistake in the field,
     building Barn: 3,2 10,2 10,7 3,7
     post Apple tree: -4,5 radius 0.5
     bed Roses: 5,7 9,7 9,9 5,9
+    paddock: -20,-15 20,-15 20,15 -20,15
 
-There's one stake and one rope, and any number of the rest. Names are optional. An outline may be any shape that doesn't cross or touch itself, and a fence is a thin building. Shapes may touch or overlap each other, and the stake may be on a wall or a corner. Numbers have up to three decimal places, and go up to 1,000 km. Give `-` as the file to read standard input.
+There's one stake, one rope, at most one paddock, and any number of the rest. Names are optional. An outline may be any shape that doesn't cross or touch itself, and a fence is a thin building. Shapes may touch or overlap each other, and the stake may be on a wall or a corner. Numbers have up to three decimal places, and go up to 1,000 km. Give `-` as the file to read standard input.
 
 A farmyard takes a moment, an orchard of 100 trees two seconds, and one of 400 about a minute.
+
+## Planning where to move the stake
+
+A plan needs a paddock, of up to 100 m each way. That says where stakes may go and which grass counts, and stops neither rope nor goat.
+
+    (cat examples/smallholding.txt; echo 'paddock: -20,-15 20,-15 20,15 -20,15') > tmp/field.txt
+    tmp/goat tmp/field.txt --plan 7 -o tmp/plan.svg
+
+That prints:
+
+    Stake 1: -8,7 on 12.84 m of rope grazes 432 m² of fresh grass.
+    Stake 2: 4,-11 on 12.8 m of rope grazes 319 m² of fresh grass.
+    Stake 3: 18,13 on 9.84 m of rope grazes 121 m² of fresh grass.
+    Stake 4: -15,-15 on 7.02 m of rope grazes 69 m² of fresh grass.
+    Stake 5: 17,-15 on 11.99 m of rope grazes 45 m² of fresh grass.
+    Stake 6: -19,-5 on 5.68 m of rope grazes 41 m² of fresh grass.
+    Stake 7: 5,1 on 8.99 m of rope grazes 28 m² of fresh grass.
+    The plan grazes 1055 of the paddock's 1112 m².
+
+![The seven stakes, and the ground that each reaches](examples/plan.svg)
+
+Stakes go at whole metres, on the field's rope, or the suggested rope for that place if that's shorter. Grass is counted in one-metre squares, by their centres. Each stake is the place with the most fresh grass. Ties go to the nearest to the stake before, starting from the field's own, then the westernmost, then the southernmost.
+
+In the picture the stakes appear in order. Printing it, or a viewer that can't animate, shows the whole plan, with a list of the stakes to take outside.
+
+This plan takes a moment. With 100 trees in the largest paddock, a 40 m rope takes about half a minute on four cores.
 
 ## How sure it is
 
@@ -54,6 +82,8 @@ A *way* to a bed is any number of clear spans from the stake, from corner to cor
 - The suggested rope is more than 4 mm shorter than every way to every bed, and 15 mm more would reach one. The advice is to move the stake only if 15 mm reaches a bed, and that any rope will do only if none reaches one.
 - The garden counts as safe just when the rope is shorter than every way to every bed.
 - No corner of a post's polygon is outside its circle.
+- Each planned rope is no longer than the field's, and is shorter than every way from its stake to every bed. Each planned stake has passed the check of where a stake may stand, though that check itself is only tested.
+- No two of a plan's stakes count the same one of the paddock's squares. Listing the squares, and those that each stake reaches, is only tested.
 
 The proofs about ways take three things as given: the list of corners, which spans are clear, and the last stretch, including whether the stake is in the bed. They go round each post's polygon, and not its circle. They stop at the numbers, before those are put into words or drawn.
 
@@ -68,3 +98,6 @@ The proofs about ways take three things as given: the list of corners, which spa
 - The area, to one part in 100,000, with posts as polygons and each wound span rounded up to a micrometre.
 - That the SVG shades just the grass within reach, and that the shading spreads behind the rope. The tests read the SVG back and play it.
 - That the report says what was found, and that the picture agrees with it: the badge, the stained beds, the dotted way, the flags, the scale bar, the gauge and the goat.
+- That a plan chooses the best place each time, on the full rope that it's allowed, that it counts just the grass in reach, and that asking for more stakes never changes the earlier ones.
+- That a plan's picture shows its stakes in order, each with just the ground that it reaches.
+- That an obstacle's label covers no stake or other label. That goes by a guess at the letters' widths, since the viewer chooses the font.
