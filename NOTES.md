@@ -1,7 +1,8 @@
 # Notes
 
 ## Open questions
-- **Should a plan's map stop at the paddock?** It's asked to show all the ground that each stake reaches, so it does, and a rope that's far longer than the paddock makes the paddock small. The alternative is to cut the ground off at the map's edge.
+- **Is it right to round down where the nearest step would reach a bed?** `--step` is asked for the nearest whole number of steps, but with a bed at 9.91 m and a step of 0.5 that's 10 m, and the goat eats the bed. Rules 4 and 7 come first, so there the advice is the step below, 9.5 m.
+- **Should a round rope keep 5 mm to spare?** It doesn't, since the nearest step is asked for. With a bed at 5.001 m and a step of 0.5, the advice is 5 m. The alternative is always to round down, which gives 4.5 m, and differs only where a bed is under 5 mm beyond a step.
 
 ## Rules that must always hold
 1. The rope never passes through an obstacle, or between two that touch, except that it may slip where a post touches something at no whole millimetre. An overlap of 2 mm closes that gap.
@@ -13,6 +14,8 @@
 7. Any planned stake and rope, tried on their own in the same field, are accepted and leave the garden safe.
 8. A plan counts no grass twice, and none that the goat can't reach.
 9. Asking for more stakes never changes the earlier ones.
+10. With `--step`, every suggested rope is a whole number of steps, and so is every planned rope that isn't the field's own.
+11. With `--step 0.01`, every report and picture is the same as without `--step`.
 
 ## Other rules
 - The goat is a point at the rope's end, and fits through any gap that's wider than nothing.
@@ -25,7 +28,8 @@
 - A name on the stake, the rope or the paddock is ignored, so `rope feet: 30` is still 30 metres. A name can't have `#` or `:` in it.
 - A stake is refused inside an obstacle, going by a post's true circle, and at a point where obstacles meet with open ground on two sides.
 - A bed that the goat can just touch is in reach, even one that's drawn inside a building and shares its wall.
-- The suggested rope is the most whole centimetres that leave 5 mm to spare, and may be longer than the present one. If that's under a centimetre, the advice is to move the stake. If no bed can be reached, any rope will do.
+- Without `--step`, the suggested rope is the most whole centimetres that leave 5 mm to spare, and may be longer than the present one. If that's under a centimetre, the advice is to move the stake. If no bed can be reached, any rope will do.
+- With `--step`, that rope goes to the nearest whole number of steps, or the shorter of two that are equally near. It goes up only if the verdict on the longer rope would be safe. If it comes to no rope, the advice is to move the stake. Advice that names no length stays as it is.
 - Distances are printed to the nearest centimetre, and the verdict goes by the unrounded ones. So a bed at "5 m" may be out of reach of a 5 m rope.
 - The area includes any beds that are eaten, and is given to five figures.
 - The map leaves out beds and obstacles that are far from the grazed ground. The report has every bed.
@@ -36,8 +40,10 @@
 ## Other rules for a plan
 - The goat touches a square's centre if the rope just gets there, with each span rounded up to a micrometre, as in the walk.
 - The field's own stake has to be one that's accepted, but may be outside the paddock or in a bed.
+- A place where the advice is to move the stake is left out, even if that's only because of the step, and the field's own rope would be safe there.
 - A place may be walled off from the stake before it, since the goat is led there.
 - A paddock that's missing or too large is reported with no line. An N of 2^63 or more is a bad command line.
+- The map goes on past the paddock, to show all the ground where the goat strays.
 - Ground has the colour of the first stake to reach it, and a line in each stake's colour marks where its rope ends. After eight stakes, each reuses the colour that's farthest away.
 - A list under the map has each stake's place, rope and fresh grass. The rope's length is also beside the stake on the map, if there's room. Where stakes are close, a later one's number covers an earlier one's.
 - Each stake takes two seconds of the animation, or less if that would pass the 75.
