@@ -3,6 +3,7 @@
 import parallel
 import ./field { Field }
 import ./garden { Advice, last_stretch, reaches, straight_distance }
+import ./metres { centimetre }
 import ./routes { is_joined, is_route, route_length, span_length }
 import ./survey { spares_the_beds }
 import ./yard { Anchor, Yard }
@@ -157,5 +158,5 @@ pub fn Clearance.advice(self, stake: Anchor, field: Field) -> Advice {
     shorter_rope_is_safe(rope, shortest, self, Field { ..field, stake })
   }
 
-  garden.advice_at(shortest)
+  garden.advice_at(shortest, centimetre)
 }

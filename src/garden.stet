@@ -2,7 +2,7 @@
 import vectors { vec2 }
 import ./field { Field }
 import ./geometry { Point, Spot }
-import ./metres { Length }
+import ./metres { Length, Step, centimetre }
 import ./outline { Outline }
 import ./routes { Routes, is_route, no_route_is_shorter, route_length }
 import ./view { Slice, View, nearest_between, tolerance }
@@ -202,34 +202,63 @@ pub fn is_safe(to_beds: [Way?], rope: Length) -> Bool {
 // `rope` holds millimetres.
 pub type Advice = rope(Int) | any_rope | move_the_stake
 
-// Suggests the most whole centimetres that leave at least 5 mm to spare, which is far more than
-// the rounding in a way's length. `shortest` is the micrometres to the nearest bed.
-pub fn advice_at(shortest: Size?) -> Advice {
-  length = shortest else return :any_rope
-  centimetres = (length - 5000) / 10_000
-  if centimetres > 0 { :rope(centimetres * 10) } else { :move_the_stake }
+// The nearest whole number of steps to `rope` that falls short of a bed `shortest` micrometres
+// away. Of two that are equally near, it's the shorter. It may be 0.
+fn round_to_step(rope: Size, step: Step, shortest: Size) -> Int {
+  require rope * 1000 < shortest
+  claim result % step == 0 and 0 <= result * 1000 < shortest
+  claim every other: Int {
+    if other % step == 0 and other * 1000 < shortest {
+      ((result - rope).abs(), result) <= ((other - rope).abs(), other)
+    }
+  }
+
+  below = rope - rope % step
+  above = below + step
+  if above - rope < rope - below and above * 1000 < shortest { above } else { below }
 }
 
-pub fn advice(to_beds: [Way?]) -> Advice {
-  // The suggested rope is shorter than the way to any bed, and a centimetre more would be too long.
+// Finds the most whole centimetres that leave at least 5 mm to spare, which is far more than the
+// rounding in a way's length, and suggests that in whole steps. `shortest` is the micrometres to
+// the nearest bed.
+pub fn advice_at(shortest: Size?, step: Step) -> Advice {
+  length = shortest else return :any_rope
+  centimetres = (length - 5000) / 10_000
+  if centimetres <= 0 { return :move_the_stake }
+  rope = round_to_step(centimetres * 10, step, length)
+  if rope > 0 { :rope(rope) } else { :move_the_stake }
+}
+
+spec fn is_nearer(way: Way?, millimetres: Int) -> Bool {
+  way is some(found) and found.length < millimetres * 1000
+}
+
+pub fn advice(to_beds: [Way?], step: Step = centimetre) -> Advice {
+  // The suggested rope is shorter than the way to any bed, and a step more would be too long.
   claim if result is :rope(millimetres) {
     millimetres > 0
+      and millimetres % step == 0
       and every way in to_beds {
-        if way is some(found) { (millimetres + 5) * 1000 <= found.length }
+        if way is some(found) { millimetres * 1000 < found.length }
       }
-      and any way in to_beds {
-        way is some(found) and found.length < (millimetres + 15) * 1000
-      }
+      and any way in to_beds { is_nearer(way, millimetres + step + 5) }
   }
 
   claim (result is :any_rope) == every way in to_beds { way is none }
-  claim (result is :move_the_stake)
-    == any way in to_beds { way is some(found) and found.length < 15_000 }
+  claim if to_beds.any(way => is_nearer(way, 15)) { result is :move_the_stake }
+  claim if result is :move_the_stake {
+    any way in to_beds { is_nearer(way, step + 5) }
+  }
+
+  // In centimetres, it leaves 5 mm to spare.
+  claim if step == centimetre and result is :rope(millimetres) {
+    every way in to_beds { not is_nearer(way, millimetres + 5) }
+  }
 
   var shortest: Size? = none
   for way in to_beds {
     if way is some(found) { shortest = min(found.length, shortest else found.length) }
   }
 
-  advice_at(shortest)
+  advice_at(shortest, step)
 }

@@ -55,6 +55,52 @@ test "a bed may be as far off as a field allows" {
   expect advice_for(far) == :rope(2_828_426_410)
 }
 
+// The bed is this many metres due east.
+fn advice_in_steps(distance: Str, step: Step) -> Advice {
+  advice(ways(Field.read("stake: 0,0\nrope: 1\nbed: {distance},0 999,-1 999,1")), step)
+}
+
+test "the advice is the nearest whole number of steps, and the shorter of two" {
+  expect advice_in_steps("9.62", 500) == :rope(9500)
+  expect advice_in_steps("4.26", 500) == :rope(4000)
+  expect advice_in_steps("5.004", 20) == :rope(4980)
+  expect advice_in_steps("240", 100_000) == :rope(200_000)
+}
+
+test "a rope is rounded up only if it still spares the beds" {
+  expect advice_in_steps(each("4.8", "4.999", "5"), 500) == :rope(4500)
+  expect advice_in_steps(each("5.001", "5.004", "5.005"), 500) == :rope(5000)
+  expect advice_in_steps("1.001", 1000) == :rope(1000)
+}
+
+test "the stake has to move if a single step is too long, or if it had to anyway" {
+  expect advice_in_steps(each("0.3", "0.8", "1"), 1000) == :move_the_stake
+  expect advice_in_steps("0.014", each(10, 1000)) == :move_the_stake
+}
+
+// Goes along the tether knot by knot, until one would reach the bed.
+fn model_advice(shortest: Size, step: Step) -> Advice {
+  :rope(usual) = advice_at(shortest, centimetre) else return :move_the_stake
+  var best = 0, knot: Int = step
+  while knot * 1000 < shortest {
+    if (knot - usual).abs() < (best - usual).abs() { best = knot }
+    knot += step
+  }
+
+  if best == 0 { :move_the_stake } else { :rope(best) }
+}
+
+type Knots = Int where 0 <= it <= 40
+
+test "the advice matches the model's, for a bed at a knot or near one" (step: Step, knots: Knots) {
+  for knot_or_between in [knots * step * 1000, knots * step * 500, knots * step * 300] {
+    for beyond in [-5000, -1, 0, 1, 4999, 5000, 10_000, 15_000] {
+      shortest = Size.of(knot_or_between + beyond) else continue
+      expect advice_at(shortest, step) == model_advice(shortest, step)
+    }
+  }
+}
+
 fn border_spots(bed: Convex) -> List<Spot> {
   var spots = List<Spot>()
   for side, point in bed.points {
@@ -113,7 +159,7 @@ test "the way round a silo is a little under two tangents and an arc" {
   expect lengths(silo)[0] is some(length) and exact - 10_000.0 < F64(length) <= exact
 }
 
-test "the suggested rope and the verdict hold for the true circles" (seed: u32) {
+test "the suggested rope and the verdict hold for the true circles" (seed: u32, step: Step) {
   grove = Grove.random(seed)
   to_beds = ways(grove.field)
   way = to_beds[0] else panic("nothing in a grove is walled off")
@@ -123,5 +169,6 @@ test "the suggested rope and the verdict hold for the true circles" (seed: u32) 
   // Polygons never make the way longer, and make it only a little shorter.
   expect nearest - 20.0 < F64(way.length) / 1000.0 <= nearest + 1e-6
   expect advice(to_beds) is :rope(millimetres) and F64(millimetres + 5) <= nearest + 1e-6
+  if advice(to_beds, step) is :rope(round) { expect F64(round) < nearest }
   expect not is_safe(to_beds, nearest.ceil().to_int(1, 99_000) else panic("a grove is small"))
 }

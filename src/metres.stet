@@ -6,6 +6,11 @@ type Metres = Decimal(3)
 // A length in millimetres.
 pub type Length = Int where 1 <= it <= max_coordinate
 
+// The millimetres between a tether's knots. A suggested rope is a whole number of these.
+pub type Step = Int where 10 <= it <= 100_000 and it % 10 == 0
+
+pub const centimetre: Step = 10
+
 pub fn read_length(word: Str) -> Length? { Length.of((try Metres.read(word)).units) }
 
 fn read_coordinate(word: Str) -> Coordinate? { Coordinate.of((try Metres.read(word)).units) }

@@ -64,6 +64,19 @@ test "the rope that's printed makes the garden safe, and 15 mm more doesn't" (se
   expect verdict(Survey.new(Field { ..field, rope: rope + 15 })) == "The garden is not safe."
 }
 
+test "a step changes only the advice, and the rope that's printed is round and safe" (seed: u32) {
+  (field, step) = (World.random(seed).field, each(30, 500, 2000))
+  usual = write(Survey.new(field), lists_corners: true)
+  stepped = Survey.new(field, step)
+  expect write(stepped, lists_corners: true)
+    == usual.replace(suggestion(Survey.new(field)), suggestion(stepped))
+
+  (_, some(rest)) = suggestion(stepped).cut_text("A rope of ") else return
+  rope = metres.read_length(rest.cut(' ').0) else panic("it's a length")
+  expect rope % step == 0
+  expect verdict(Survey.new(Field { ..field, rope })) == "The garden is safe."
+}
+
 test "fields with little to catch on, or too much" {
   open = "stake: 0,0\nrope: 9\n"
   expect report_on(open).contains("Going clockwise, it walks right round the stake")

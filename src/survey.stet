@@ -2,12 +2,13 @@
 import ./area
 import ./field { Field }
 import ./garden { Advice, Way, is_shortest, reaches }
-import ./metres { Length }
+import ./metres { Length, Step, centimetre }
 import ./walk { Lap }
 import ./yard { Anchor }
 
 pub type Survey {
   pub readonly field: Field,
+  pub readonly step: Step,  // Only the advice depends on this.
   pub readonly laps: [Lap; 2],
   pub readonly square_metres: F64,
   pub readonly ways: List<Way?>,  // One for each bed.
@@ -16,13 +17,13 @@ pub type Survey {
   claim every i, bed in @field.beds { is_shortest(@ways[i], bed.outline, @field) }
   claim every lap in @laps { lap.is_for(@field) }
 
-pub fn Survey.new(take field: Field) -> Survey {
-  claim identical(result.field, old field)
+pub fn Survey.new(take field: Field, step: Step = centimetre) -> Survey {
+  claim identical(result.field, old field) and result.step == step
 
   laps = walk.laps(field)
   square_metres = area.swept_by(walk.grazing_moves(laps))
   ways = garden.ways(field)
-  Survey { field, laps, square_metres, ways }
+  Survey { field, step, laps, square_metres, ways }
 }
 
 // Whether a rope of this length falls short of every bed, by every route around the obstacles.
@@ -40,11 +41,17 @@ pub fn Survey.is_safe(self) -> Bool {
 
 pub fn Survey.advice(self) -> Advice {
   claim match result {
-    :rope(millimetres) =>
-      spares_the_beds(millimetres + 4, @field) and not spares_the_beds(millimetres + 15, @field)
+    :rope(millimetres) => millimetres > 0
+      and millimetres % @step == 0
+      and spares_the_beds(millimetres, @field)
+      and not spares_the_beds(millimetres + @step + 5, @field)
     :any_rope => every millimetres: Length { spares_the_beds(millimetres, @field) }
-    :move_the_stake => not spares_the_beds(15, @field)
+    :move_the_stake => not spares_the_beds(@step + 5, @field)
   }
 
-  garden.advice(@ways)
+  claim if @step == centimetre and result is :rope(millimetres) {
+    spares_the_beds(millimetres + 4, @field)
+  }
+
+  garden.advice(@ways, @step)
 }
