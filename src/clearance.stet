@@ -3,7 +3,7 @@
 import parallel
 import ./field { Field }
 import ./garden { Advice, last_stretch, reaches, straight_distance }
-import ./metres { centimetre }
+import ./metres { Step }
 import ./routes { is_joined, is_route, route_length, span_length }
 import ./survey { spares_the_beds }
 import ./yard { Anchor, Yard }
@@ -141,8 +141,9 @@ proof fn shorter_rope_is_safe(
 }
 
 // What a survey would advise, if the field's stake were this one.
-pub fn Clearance.advice(self, stake: Anchor, field: Field) -> Advice {
+pub fn Clearance.advice(self, stake: Anchor, field: Field, step: Step) -> Advice {
   proved require @is_for(field)
+  claim if result is :rope(suggested) { suggested % step == 0 }
   claim every rope: Int {
     if result is :any_rope or (result is :rope(suggested) and rope <= suggested) {
       spares_the_beds(rope, Field { ..field, stake })
@@ -158,5 +159,5 @@ pub fn Clearance.advice(self, stake: Anchor, field: Field) -> Advice {
     shorter_rope_is_safe(rope, shortest, self, Field { ..field, stake })
   }
 
-  garden.advice_at(shortest, centimetre)
+  garden.advice_at(shortest, step)
 }

@@ -1,11 +1,15 @@
 import ./circles { Grove }
 import ./geometry { Point }
+import ./metres { centimetre }
 import ./model { World }
 
 fn check_advice(field: Field, stakes: [Anchor]) {
   clearance = Clearance.new(field)
   for stake in stakes {
-    expect clearance.advice(stake, field) == garden.advice(garden.ways(Field { ..field, stake }))
+    ways = garden.ways(Field { ..field, stake })
+    for step in [centimetre, 30, 500] {
+      expect clearance.advice(stake, field, step) == garden.advice(ways, step)
+    }
   }
 }
 
@@ -31,9 +35,9 @@ test "any rope will do in a pen, and not outside it" {
     building: 5,1 6,1 6,5 1,5 1,4 5,4
     """)
   clearance = Clearance.new(field)
-  expect clearance.advice(field.stake, field) == :any_rope
+  expect clearance.advice(field.stake, field, centimetre) == :any_rope
 
   // The way over the top is √2 + 5 + √20 metres.
   expect field.stake_at(Point { x: 0, y: 4000 }) is some(outside)
-    and clearance.advice(outside, field) == :rope(10_880)
+    and clearance.advice(outside, field, centimetre) == :rope(10_880)
 }

@@ -4,7 +4,7 @@ import ./catches
 import ./clearance { Clearance }
 import ./field { Field }
 import ./geometry { Point }
-import ./metres { Length }
+import ./metres { Length, Step, centimetre }
 import ./paddock { Paddock, Square, is_accepted }
 import ./survey { spares_the_beds }
 import ./yard { Anchor, Yard }
@@ -13,10 +13,11 @@ import ./yard { Anchor, Yard }
 pub data Place { stake: Anchor, rope: Length, fresh: List<Square> }
 
 // On their own, the stake is accepted and the garden is safe. The rope is no longer than the
-// field's.
-spec fn is_allowed(stake: Anchor, rope: Int, field: Field) -> Bool {
+// field's, and if it's shorter, it's a whole number of steps.
+spec fn is_allowed(stake: Anchor, rope: Int, field: Field, step: Step) -> Bool {
   is_accepted(stake, field)
     and rope <= field.rope
+    and (rope == field.rope or rope % step == 0)
     and spares_the_beds(rope, Field { ..field, stake })
 }
 
@@ -34,17 +35,20 @@ pub type Plan {
   pub readonly field: Field,
   pub readonly paddock: Paddock,
   pub readonly wanted: Int,
+  pub readonly step: Step,
   pub readonly places: List<Place>,  // In the order that they're used.
 }
-  claim every place in @places { is_allowed(place.stake, place.rope, @field) }
+  claim every place in @places { is_allowed(place.stake, place.rope, @field, @step) }
   claim counts_grass_once(@places)
 
 // None if the advice is to move the stake.
-fn rope_at(stake: Anchor, clearance: Clearance, field: Field) -> Length? {
+fn rope_at(stake: Anchor, clearance: Clearance, field: Field, step: Step) -> Length? {
   proved require clearance.is_for(field)
-  claim if result is some(rope) and is_accepted(stake, field) { is_allowed(stake, rope, field) }
+  claim if result is some(rope) and is_accepted(stake, field) {
+    is_allowed(stake, rope, field, step)
+  }
 
-  match clearance.advice(stake, field) {
+  match clearance.advice(stake, field, step) {
     :rope(suggested) => min(suggested, field.rope)
     :any_rope => field.rope
     :move_the_stake => none
@@ -62,12 +66,12 @@ fn squares_in_reach(stake: Anchor, rope: Length, centres: [Point], yard: Yard) -
 }
 
 // Every place, as it is before any grass is grazed.
-fn all_places(field: Field, paddock: Paddock) -> List<Place> {
+fn all_places(field: Field, paddock: Paddock, step: Step) -> List<Place> {
   proved require every stake in paddock.stakes { is_accepted(stake, field) }
-  claim every place in result { is_allowed(place.stake, place.rope, field) }
+  claim every place in result { is_allowed(place.stake, place.rope, field, step) }
 
   clearance = Clearance.new(field)
-  ropes = parallel.map(paddock.stakes, stake => (stake, rope_at(stake, clearance, field)))
+  ropes = parallel.map(paddock.stakes, stake => (stake, rope_at(stake, clearance, field, step)))
   parallel.map(ropes.filter_map(((stake, rope)) => (stake, try rope)), ((stake, rope)) => {
     Place { stake, rope, fresh: squares_in_reach(stake, rope, paddock.centres, field.yard) }
   })
@@ -130,12 +134,12 @@ fn choose(take places: List<Place>, start: Point, wanted: Int, square_count: Siz
 }
 
 // It has fewer than `wanted` stakes if the fresh grass in safe reach runs out.
-pub fn Plan.new(take field: Field, wanted: Int) -> Plan {
-  claim if succeeds { identical(result.field, old field) }
+pub fn Plan.new(take field: Field, wanted: Int, step: Step = centimetre) -> Plan {
+  claim if succeeds { identical(result.field, old field) and result.step == step }
 
   paddock = Paddock.of(field)
-  places = choose(all_places(field, paddock), field.stake.at, wanted, paddock.centres.size)
-  Plan { field, paddock, wanted, places }
+  places = choose(all_places(field, paddock, step), field.stake.at, wanted, paddock.centres.size)
+  Plan { field, paddock, wanted, step, places }
 }
 
 pub fn Plan.square_metres(self) -> Int { @places.sum(place => place.fresh.size) }

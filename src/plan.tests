@@ -20,10 +20,24 @@ test "there are no stakes if there's no place, or no grass in reach" {
   expect stakes_for("stake: 0,0\nrope: 5\npaddock: 0.1,0.1 0.9,0.1 0.5,0.9", 3) == ""
 }
 
+test "a place is left out if a step is too long there, though the field's rope would be safe" {
+  field = Field.read("stake: 0,0\nrope: 1\npaddock: 0,0 2,0 2,2 0,2\nbed: 4,-1 5,-1 5,3 4,3")
+  expect Plan.new(field, 9).places.map(place => place.stake.at.x) == [1000]
+  expect Plan.new(field, 9, 3000).places.map(place => place.stake.at.x) == [0]
+  expect Plan.new(field, 9, 4000).places.is_empty()
+}
+
+test "a planned rope is rounded up only if that's safe, and never past the field's" {
+  (bed, rope, planned) = each(("5", "9", 4500), ("5.001", "9", 5000), ("5.001", "4.995", 4995))
+  paddock = "paddock: -0.9,-0.9 0.9,-0.9 0.9,0.9 -0.9,0.9"
+  field = Field.read("stake: 0,0\nrope: {rope}\nbed: {bed},0 9,-1 9,1\n{paddock}")
+  expect Plan.new(field, 1, 500).places.map(place => place.rope) == [planned]
+}
+
 data ModelPlace { at: Point, rope: Int, centres: List<Point> }
 
 // From west to east, and from south to north. Each place gets a search of its own.
-fn model_places(field: Field, fence: Convex) -> List<ModelPlace> {
+fn model_places(field: Field, fence: Convex, step: Step) -> List<ModelPlace> {
   grass = Paddock.of(field).centres
   var places = List<ModelPlace>()
   for x in 0..=10_000 by 1000 {
@@ -31,7 +45,7 @@ fn model_places(field: Field, fence: Convex) -> List<ModelPlace> {
       at = Point { x, y }
       if not fence.meets(at.spot(), at.spot(), hair) { continue }
       stake = field.stake_at(at) else continue
-      advice = garden.advice(garden.ways(Field { ..field, stake }))
+      advice = garden.advice(garden.ways(Field { ..field, stake }), step)
       if advice is :move_the_stake { continue }
       var rope = field.rope
       if advice is :rope(suggested) and suggested < rope { rope = suggested }
@@ -44,8 +58,8 @@ fn model_places(field: Field, fence: Convex) -> List<ModelPlace> {
   places
 }
 
-fn model_plan(field: Field, fence: Convex) -> List<ModelPlace> {
-  places = model_places(field, fence)
+fn model_plan(field: Field, fence: Convex, step: Step) -> List<ModelPlace> {
+  places = model_places(field, fence, step)
   var chosen = List<ModelPlace>(), grazed = List<Point>(), previous = field.stake.at.spot()
   loop {
     var best: ModelPlace? = none, most = 0, nearest = 0.0
@@ -68,20 +82,21 @@ fn model_plan(field: Field, fence: Convex) -> List<ModelPlace> {
 
 test "the plan matches the model's" (seed: u32) {
   (world, fence) = World.with_paddock(seed)
-  plan = Plan.new(world.field, 99)
+  step = each(centimetre, 700)
+  plan = Plan.new(world.field, 99, step)
   found = plan.places.map(place => {
     centres = place.fresh.map(square => plan.paddock.centres[square])
     ModelPlace { at: place.stake.at, rope: place.rope, centres }
   })
 
-  expect found == model_plan(world.field, fence)
+  expect found == model_plan(world.field, fence, step)
 }
 
 test "each stake is safe on its own, and counts only fresh grass that the model reaches" (
   seed: u32,
 ) {
   (world, _) = World.with_paddock(seed)
-  plan = Plan.new(world.field, 4)
+  plan = Plan.new(world.field, 4, each(centimetre, 500))
   var counted = Set<Point>()
   for place in plan.places {
     alone = World { ..world, field: Field { ..world.field, stake: place.stake, rope: place.rope } }

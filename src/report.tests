@@ -92,7 +92,9 @@ test "fields with little to catch on, or too much" {
 expect area(3_141_592.6) == "3141600 m²"
 expect area(0.031415926) == "0.031416 m²"
 
-fn planned(text: Str, wanted: Int) -> Text { write_plan(Plan.new(Field.read(text), wanted)) }
+fn planned(text: Str, wanted: Int, step: metres.Step = metres.centimetre) -> Text {
+  write_plan(Plan.new(Field.read(text), wanted, step))
+}
 
 test "a plan stops when the grass runs out" {
   field = """
@@ -139,6 +141,39 @@ test "a plan's rope goes round a barn to a bed" {
     Stake 2: 4,-2 on 2.99 m of rope grazes 13 m² of fresh grass.
     Stake 3: 6,2 on 0.99 m of rope grazes 2 m² of fresh grass.
     The plan grazes 58 of the paddock's 58 m².
+
+    """
+}
+
+test "a plan in steps keeps the field's own rope as it is" {
+  field = """
+    stake: 0,0
+    rope: 3.3
+    paddock: 0,0 8,0 8,5 0,5
+    bed Beans: 8.4,-1 10,-1 10,6 8.4,6
+    """
+  expect planned(field, 6, step: 1000) == """
+    Stake 1: 3,2 on 3.3 m of rope grazes 28 m² of fresh grass.
+    Stake 2: 5,2 on 3 m of rope grazes 10 m² of fresh grass.
+    Stake 3: 5,3 on 3 m of rope grazes 1 m² of fresh grass.
+    Stake 4: 3,3 on 3.3 m of rope grazes 1 m² of fresh grass.
+    No fresh grass is left in safe reach.
+    The plan grazes 40 of the paddock's 40 m².
+
+    """
+}
+
+test "a plan in steps counts its grass on the round ropes" {
+  field = """
+    stake: 0,0
+    rope: 20
+    paddock: 0,0 3,0 3,6 0,6
+    bed Beans: 3.2,-1 5,-1 5,7 3.2,7
+    """
+  expect planned(field, 2, step: 500) == """
+    Stake 1: 0,3 on 3 m of rope grazes 16 m² of fresh grass.
+    Stake 2: 0,2 on 3 m of rope grazes 1 m² of fresh grass.
+    The plan grazes 17 of the paddock's 18 m².
 
     """
 }
