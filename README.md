@@ -25,11 +25,18 @@ The goat is a point at the rope's end, so **measure the rope to its mouth**. exa
 |-|-|
 | `-o FILE` | Saves the picture. Without it, the picture is printed, and the report goes to standard error. |
 | `--rope 9.61` | Tries another rope. |
+| `--step 0.5` | Suggests ropes in whole steps of this many metres. |
 | `--seconds 60` | Sets how long the animation lasts. |
 | `--corners` | Lists each catch and release. |
 | `--plan 7` | Chooses up to seven stakes in turn. It can't go with `--corners`. |
 
 It exits with 0 whether or not the garden is safe, 1 for a mistake in the field, 2 for a bad command line or a file that it can't read, and 3 if it can't write.
+
+## Ropes in round lengths
+
+If your tether is knotted every half metre, add `--step 0.5`, and the 9.61 m above becomes 9.5 m. A step is a whole number of centimetres, from 0.01 to 100 m.
+
+The suggestion goes to the nearest whole number of steps, or the shorter of two that are equally near. **It's never rounded up to a rope that reaches a bed**, so with a bed at 9.91 m it's 9.5 m, and not 10 m. If that leaves no rope, the advice is to move the stake. The field's own rope, `--rope` and the distances to the beds aren't rounded.
 
 ## Describing a field
 
@@ -65,7 +72,7 @@ That prints:
 
 ![The seven stakes, and the ground that each reaches](examples/plan.svg)
 
-Stakes go at whole metres, on the field's rope, or the suggested rope for that place if that's shorter. Grass is counted in one-metre squares, by their centres. Each stake is the place with the most fresh grass. Ties go to the nearest to the stake before, starting from the field's own, then the westernmost, then the southernmost.
+Stakes go at whole metres, on the field's rope, or the suggested rope for that place if that's shorter. With `--step` that's the round suggestion. A place is left out if the advice there is to move the stake. Grass is counted in one-metre squares, by their centres. Each stake is the place with the most fresh grass. Ties go to the nearest to the stake before, starting from the field's own, then the westernmost, then the southernmost.
 
 In the picture the stakes appear in order. Printing it, or a viewer that can't animate, shows the whole plan, with a list of the stakes to take outside.
 

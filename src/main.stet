@@ -3,7 +3,7 @@ import cli
 import io
 import system
 import ./field { Field }
-import ./metres
+import ./metres { Step }
 import ./picture
 import ./plan { Plan }
 import ./plan_picture
@@ -18,13 +18,18 @@ data Options {
   field: cli.FileOrDash,  // the stake, rope, obstacles and beds, or - for standard input
   out: cli.File?,         // save the picture here. Without this, it's printed
   rope: Text?,            // try this many metres of rope, in place of the field's
+  step: Text?,            // suggest ropes in whole steps of this many metres, such as 0.5
   seconds: Seconds?,      // how long the animation lasts
   corners: Bool,          // list each catch and release
   plan: Stakes?,          // choose up to this many stakes in the paddock, one after another
 } where plan is none or not corners, "--corners can't go with --plan"
 
 Options is cli.Cli {
-  field as "FIELD", out as "-o --out", rope as "--rope METRES", plan as "--plan N"
+  field as "FIELD",
+  out as "-o --out",
+  rope as "--rope METRES",
+  step as "--step METRES",
+  plan as "--plan N"
 }
 
 table Trouble | exit_code: u8 {
@@ -81,7 +86,16 @@ fn deliver(svg: Str, words: Str, out: cli.File?) {
   }
 }
 
+fn read_step(word: Text?) -> Step {
+  given = word else return metres.centimetre
+  metres.read_step(given) else fail Failure {
+    trouble: :bad_command,
+    message: "--step takes metres, in whole centimetres from 0.01 to 100",
+  }
+}
+
 fn run(options: Options) {
+  step = read_step(options.step)
   input = read_input(options.field.path()) catch e {
     fail Failure { trouble: :bad_command, message: "{e}" }
   }
@@ -97,13 +111,13 @@ fn run(options: Options) {
 
   seconds = options.seconds.map(whole => F64(whole))
   if options.plan is some(wanted) {
-    plan = Plan.new(field, wanted) catch bad {
+    plan = Plan.new(field, wanted, step) catch bad {
       fail Failure { trouble: :bad_field, message: bad.message }
     }
 
     deliver(plan_picture.draw(plan, seconds), report.write_plan(plan), options.out)
   } else {
-    survey = Survey.new(field)
+    survey = Survey.new(field, step)
     words = report.write(survey, lists_corners: options.corners)
     deliver(picture.draw(survey, seconds), words, options.out)
   }

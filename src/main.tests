@@ -129,6 +129,85 @@ test "a plan needs a small enough paddock, a whole number and no --corners" with
   })
 }
 
+const smallholding: Str = embed "../examples/smallholding.txt"
+
+test "--step changes the suggested rope in the report and the picture, and no more" with scenarios {
+  with_tool(() => {
+    usual = run_command("-", input: smallholding)
+    (exact, round) = ("A rope of 9.61 m", "A rope of 9.5 m")
+    expect usual.stdout.contains(exact) and usual.stderr.contains(exact)
+    expect run_command("- --step 0.5", input: smallholding) == CommandResult {
+      stdout: usual.stdout.replace(exact, round),
+      stderr: usual.stderr.replace(exact, round),
+    }
+  })
+}
+
+test "--step rounds neither --rope nor a bed's distance" with scenarios {
+  field = "stake: 0,0\nrope: 9\nbed Roses: 4.26,-1 6,-1 6,1 4.26,1\n"
+  expected = """
+    The goat is on 4.13 m of rope, staked at 0,0. It grazes about 53.586 m².
+
+    Going anticlockwise, it walks right round the stake, and the rope catches on nothing.
+    Going clockwise, it walks right round the stake, and the rope catches on nothing.
+
+    Roses: out of reach, 4.26 m from the stake by the shortest way.
+    The garden is safe. A rope of 4 m spares every bed.
+
+    """
+  with_tool(() => {
+    expect run_command("- -o goat.svg --step 0.5 --rope 4.13", input: field)
+      == CommandResult { stdout: expected }
+  })
+}
+
+test "--step may leave no room for a rope, and leaves advice with no length alone" with scenarios {
+  with_tool(() => {
+    near = "stake: 0,0\nrope: 2\nbed Roses: 0.3,-1 2,-1 2,1 0.3,1\n"
+    expect run_command("- --step 1", input: near).stderr
+      == run_command("-", input: near).stderr.replace(
+        "A rope of 0.29 m spares every bed.",
+        "Move the stake: there's no room for a rope between it and a bed.",
+      )
+
+    open = "stake: 0,0\nrope: 3.3\n"
+    expect run_command("- --step 2", input: open) == run_command("-", input: open)
+  })
+}
+
+test "a plan is chosen and drawn on its round ropes" with scenarios {
+  field = "stake: 0,0\nrope: 20\npaddock: 0,0 3,0 3,6 0,6\nbed Beans: 3.2,-1 5,-1 5,7 3.2,7\n"
+  with_tool(() => {
+    stepped = run_command("- --plan 2 --step 0.5", input: field)
+    expect stepped.stdout.contains(">0,3 on 3 m of rope: 16 m² fresh<")
+    expect stepped == run_command("- --plan 2 --rope 3", input: field)
+  })
+}
+
+test "a step of a centimetre changes nothing" with scenarios {
+  with_tool(() => {
+    for command in ["-", "- --plan 9"] {
+      expect run_command("{command} --step 0.01", input: home) == run_command(command, input: home)
+    }
+  })
+}
+
+test "a step is whole centimetres, from 0.01 to 100 m" with scenarios {
+  with_tool(() => {
+    for word in ["0.125", "0", "0.005", "-0.5", "100.01", "1e30", "half", ""] {
+      refused = run_command("barn.txt -o barn.svg --step {word}")
+      expect refused.exit_code == 2 and refused.stdout == "" and refused.stderr.contains("--step")
+    }
+
+    expect read_file("barn.svg") is none
+    for word in ["0.03", "0.500", "100"] {
+      expect run_command("barn.txt --step {word}").exit_code == 0
+    }
+
+    expect run_command("--help").stdout.contains("--step METRES")
+  })
+}
+
 test "each kind of trouble has its exit code" with scenarios {
   with_tool(() => {
     expect run_command("-", input: "rope: 1\nrope: 2")

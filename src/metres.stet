@@ -13,6 +13,8 @@ pub const centimetre: Step = 10
 
 pub fn read_length(word: Str) -> Length? { Length.of((try Metres.read(word)).units) }
 
+pub fn read_step(word: Str) -> Step? { Step.of(try read_length(word)) }
+
 fn read_coordinate(word: Str) -> Coordinate? { Coordinate.of((try Metres.read(word)).units) }
 
 pub fn read_point(word: Str) -> Point? {
