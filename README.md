@@ -86,10 +86,11 @@ A *way* to a bed is any number of clear spans from the stake, from corner to cor
 - Corners are released in exactly the reverse of the order they were caught, and each lap ends with all of them released. That's about the log that the report and the animation are made from.
 - The spans that are wound and the rope that's left add up to the whole rope, and no span counts as shorter than it is. Each lap ends on the field's stake, with just the field's rope.
 - Each bed's distance is the length of a real way, and no way is shorter. A bed is walled off just when there's no way to it.
-- The suggested rope is more than 4 mm shorter than every way to every bed, and 15 mm more would reach one. The advice is to move the stake only if 15 mm reaches a bed, and that any rope will do only if none reaches one.
+- Without `--step`, the suggested rope is more than 4 mm shorter than every way to every bed, and 15 mm more would reach one. The advice is to move the stake only if 15 mm reaches a bed, and that any rope will do only if none reaches one.
+- With `--step`, the suggested rope is a whole number of steps and is shorter than every way to every bed, though perhaps by less than a millimetre. A step and 5 mm more would reach one. The advice is to move the stake only if a step and 5 mm reach a bed.
 - The garden counts as safe just when the rope is shorter than every way to every bed.
 - No corner of a post's polygon is outside its circle.
-- Each planned rope is no longer than the field's, and is shorter than every way from its stake to every bed. Each planned stake has passed the check of where a stake may stand, though that check itself is only tested.
+- Each planned rope is no longer than the field's, and is shorter than every way from its stake to every bed. Unless it's the field's own, it's a whole number of steps. Each planned stake has passed the check of where a stake may stand, though that check itself is only tested.
 - No two of a plan's stakes count the same one of the paddock's squares. Listing the squares, and those that each stake reaches, is only tested.
 
 The proofs about ways take three things as given: the list of corners, which spans are clear, and the last stretch, including whether the stake is in the bed. They go round each post's polygon, and not its circle. They stop at the numbers, before those are put into words or drawn.
@@ -105,6 +106,7 @@ The proofs about ways take three things as given: the list of corners, which spa
 - The area, to one part in 100,000, with posts as polygons and each wound span rounded up to a micrometre.
 - That the SVG shades just the grass within reach, and that the shading spreads behind the rope. The tests read the SVG back and play it.
 - That the report says what was found, and that the picture agrees with it: the badge, the stained beds, the dotted way, the flags, the scale bar, the gauge and the goat.
+- That a round suggestion is the nearest safe one to the usual suggestion. The rounding itself is proved, but not the lengths that it's given. Also that `--step 0.01` changes nothing, and that outside a plan a step changes only the advice.
 - That a plan chooses the best place each time, on the full rope that it's allowed, that it counts just the grass in reach, and that asking for more stakes never changes the earlier ones.
 - That a plan's picture shows its stakes in order, each with just the ground that it reaches.
 - That an obstacle's label covers no stake or other label. That goes by a guess at the letters' widths, since the viewer chooses the font.

@@ -38,6 +38,16 @@ paddock: -20,-15 20,-15 20,15 -20,15
 FIELD
 grep -q "The plan grazes 1055 of the paddock's 1112 m²." report
 
+# On the largest paddock, every rope that's shortened is in half metres.
+"$PROGRAM" - --plan 1000000 --step 0.5 -o plan.svg > report <<FIELD
+stake: 0,0
+rope: 1000000
+paddock: 0,0 100,0 100,100 0,100
+bed: 49,49 51,49 51,51 49,51
+FIELD
+grep -q '^Stake 1: ' report
+if grep '^Stake' report | grep -Ev ' on [0-9]+(\.5)? m of rope'; then exit 1; fi
+
 # The largest paddock, at the edge of the field, with thousands of stakes and with the longest rope.
 for rope in 1 1000000; do
   "$PROGRAM" - --plan 1000000 -o plan.svg > report <<FIELD
