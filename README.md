@@ -80,33 +80,36 @@ This plan takes a moment. With 100 trees in the largest paddock, a 40 m rope tak
 
 ## How sure it is
 
-A *way* to a bed is any number of clear spans from the stake, from corner to corner, and then a last straight stretch to the bed.
+A *span* is a straight piece of rope from the stake or a corner to another corner. A *way* to a bed is any number of spans that are clear of the obstacles, and then a last straight stretch to the bed.
 
 **Proved**, for runs that finish
-- Corners are released in exactly the reverse of the order they were caught, and each lap ends with all of them released. That's about the log that the report and the animation are made from.
-- The spans that are wound and the rope that's left add up to the whole rope, and no span counts as shorter than it is. Each lap ends on the field's stake, with just the field's rope.
-- Each bed's distance is the length of a real way, and no way is shorter. A bed is walled off just when there's no way to it.
-- Without `--step`, the suggested rope is more than 4 mm shorter than every way to every bed, and 15 mm more would reach one. The advice is to move the stake only if 15 mm reaches a bed, and that any rope will do only if none reaches one.
-- With `--step`, the suggested rope is a whole number of steps and is shorter than every way to every bed, though perhaps by less than a millimetre. A step and 5 mm more would reach one. The advice is to move the stake only if a step and 5 mm reach a bed.
+- Corners are released in exactly the reverse of the order they were caught, and each lap ends with all of them released.
+- Each lap uses the field's stake and rope. The wound spans and the free rope add up to that rope, and no span counts as shorter than it is.
+- Each bed's distance is the length of the shortest way to it. A bed is walled off just when there's no way.
 - The garden counts as safe just when the rope is shorter than every way to every bed.
+- The suggested rope is shorter than every way to every bed. The advice is that any rope will do only if none reaches a bed.
+- Without `--step`, the suggested rope has more than 4 mm to spare, and adding 15 mm to it would reach a bed. The advice is to move the stake only if a bed is within 15 mm.
+- With `--step`, the suggested rope is a whole number of steps, and **may have next to nothing to spare**. Adding one step plus 5 mm to it would reach a bed. The advice is to move the stake only if a bed is within one step plus 5 mm.
 - No corner of a post's polygon is outside its circle.
-- Each planned rope is no longer than the field's, and is shorter than every way from its stake to every bed. Unless it's the field's own, it's a whole number of steps. Each planned stake has passed the check of where a stake may stand, though that check itself is only tested.
-- No two of a plan's stakes count the same one of the paddock's squares. Listing the squares, and those that each stake reaches, is only tested.
+- Each planned rope is no longer than the field's, and is shorter than every way from its stake to every bed. With `--step`, it's the field's rope or a whole number of steps.
+- Each planned stake passes the same check of where it may stand as the field's own, and no two count the same square of grass.
 
-The proofs about ways take three things as given: the list of corners, which spans are clear, and the last stretch, including whether the stake is in the bed. They go round each post's polygon, and not its circle. They stop at the numbers, before those are put into words or drawn.
+The proofs rely on these parts, which are only tested. A mistake in one could still give a wrong verdict or plan.
+- Reading the field and the options, and putting the answers into words and pictures.
+- Finding the corners, which spans are clear, the last stretch to a bed, and whether the stake is in a bed. Ways go round each post's polygon, and not its circle.
+- Deciding where a stake may stand, listing the paddock's squares, and finding those that each stake reaches.
 
-**Checked on every step, as it runs**
-- Each span that's wound is clear of the obstacles, and fits in the rope that's left.
+**Checked as the goat walks**, and so not in a plan, which has no walk
+- Each span that's wound is clear of the obstacles, by the same test that the proofs rely on, and fits in the rope that's left.
 - The goat ends each move within the rope that's left, to a micrometre.
 
-**Only tested**, mostly against separate slow models on random fields
-- Reading the field, and the three things that the proofs take as given.
+**Also only tested**, mostly against separate slow models on random fields
 - That the suggested rope and a verdict of safe hold for the true circle of each post, and that nothing gets between a post and what it touches at a whole millimetre, or overlaps by 2 mm. NOTES.md says how near the polygons come.
 - That the rope's free end stays taut and clear of the obstacles, in the walk and in the SVG. Where each lap reaches its limit is tested on a few fixed fields.
 - The area, to one part in 100,000, with posts as polygons and each wound span rounded up to a micrometre.
 - That the SVG shades just the grass within reach, and that the shading spreads behind the rope. The tests read the SVG back and play it.
 - That the report says what was found, and that the picture agrees with it: the badge, the stained beds, the dotted way, the flags, the scale bar, the gauge and the goat.
-- That a round suggestion is the nearest safe one to the usual suggestion. The rounding itself is proved, but not the lengths that it's given. Also that `--step 0.01` changes nothing, and that outside a plan a step changes only the advice.
-- That a plan chooses the best place each time, on the full rope that it's allowed, that it counts just the grass in reach, and that asking for more stakes never changes the earlier ones.
+- That a round suggestion is the nearest safe one to the usual suggestion. Also that `--step 0.01` changes nothing, and that outside a plan a step changes only the advice.
+- That a plan chooses the best place each time, on the full rope that it's allowed, that it counts just the grass in reach, that it stops early only when it runs out of grass, and that asking for more stakes never changes the earlier ones.
 - That a plan's picture shows its stakes in order, each with just the ground that it reaches.
 - That an obstacle's label covers no stake or other label. That goes by a guess at the letters' widths, since the viewer chooses the font.
