@@ -45,3 +45,58 @@ These are known gaps, and not bugs. I tried each, and each could hurt a user.
 - CR LF, markup and other scripts in names, a post given twice, the picture piped back in, links and redirects to the field's file, and a full disk.
 - The largest paddock with 100 trees, fences and ropes of up to 100 m. No plan took over 37 s on four cores. A building of 1,000 corners took about a second.
 - Six finished pictures, by eye in Chromium.
+
+## 2027-01-08, a second look (5f39f27)
+
+I looked where the review above didn't, mainly at the picture as a browser plays and prints it. I found two more bugs, both in the labels, and no wrong report, lost data or panic. The code hasn't changed, so bugs 1 and 2 are still open.
+
+### Bugs
+
+**3. A U-shaped wall or bed puts its name on something else.**
+
+    stake: 0,-8
+    rope: 10
+    building Wall: -6,-5 -5.7,-5 -5.7,4.7 5.7,4.7 5.7,-5 6,-5 6,5 -6,5
+    building Shed: -2,-1.5 2,-1.5 2,1.5 -2,1.5
+
+Run `tmp/main field.txt -o goat.svg`.
+- *Right:* the shed is labelled "Shed", and "Wall" is on or beside the wall. Both are wholly on the map, with room for their names.
+- *Seen:* "Wall" is written in the middle of the shed, 4.7 m from any part of the wall. "Shed" isn't on the map, and the wall has no label.
+- Beds do it too. In `stake: 0,0 / rope: 6 / bed Border: -8,-8 8,-8 8,8 7,8 7,-7 -7,-7 -7,8 -8,8 / bed Roses: -2,5 2,5 2,10 -2,10`, "Border, 7 m" is written across the Roses. So the bed that's being eaten bears the name and distance of the one that's safe.
+- Plans of both fields put the names in the same wrong places. Add `paddock: -10,-10 10,-10 10,10 -10,10`, and use `--plan 3`.
+
+**4. Beds that are side by side have their labels printed over each other.**
+
+    stake: 0,0
+    rope: 10
+    bed Carrots: -3,9 -1.8,9 -1.8,12 -3,12
+    bed Onions: -1.2,9 0,9 0,12 -1.2,12
+    bed Lettuce: 0.6,9 1.8,9 1.8,12 0.6,12
+    bed Beans: 2.4,9 3.6,9 3.6,12 2.4,12
+
+Run `tmp/main field.txt -o goat.svg`, and open the picture.
+- *Right:* each label can be read. These are ordinary vegetable beds, 1.2 m wide with paths between, and the map has room. NOTES.md says that a bed always keeps its label.
+- *Seen:* one smear, roughly "Carrots, OnioLettuceBeans, 9.31 m". The labels are about 100 pixels wide and 45 apart, on one line. Three of the four distances are hidden, including the nearest bed's.
+
+### For the owner to decide
+- **A large orchard's animation can't be watched.** NOTES.md has every catch animated, "however large that makes the picture", and README.md's minute for 400 trees leaves out opening it. Should there be a still picture, or a warning? With its animation stripped out, the largest below showed in under 4 s. Each field has `stake: 0,0`, `bed: 34,-1 36,-1 36,1 34,1`, and posts of radius 0.2, 6 m apart in a square about the stake. The times are from one run each in headless Chromium, on four cores with no GPU.
+
+  | Trees | Rope | SVG | Loads in | Plays at |
+  |-|-|-|-|-|
+  | 36 | 40 m | 1 MB | 0.4 s | 16 frames a second |
+  | 100 | 40 m | 5 MB | 3 s | a frame a second |
+  | 196 | 60 m | 16 MB | 40 s | a frame every 20 to 75 s |
+  | 400 | 80 m | 55 MB | 5 minutes | no frame in the next 45 s |
+
+  One thin pole is enough to slow it: `stake: 0,0 / rope: 15 / post: 1,0 radius 0.02` plays at two frames a second.
+- **Printing a walk prints only what's been grazed so far.** Printed a fifth of the way through, examples/smallholding.txt shows no bed eaten, under a badge that says it's not safe. A plan prints whole. Should a walk too?
+- **A unit on the rope is dropped without a warning**, as NOTES.md says. `stake: 0,0 / rope feet: 30 / bed: 20,0 21,0 21,1` is "not safe", though 30 feet is 9.14 m. The report does say "30 m". Should a name on the rope be refused?
+- **A bed that's drawn against the inside of a wall gets eaten**, as NOTES.md says. `stake: 0,0 / rope: 5 / building Greenhouse: 3,-2 7,-2 7,2 3,2 / bed Tomatoes: 3,-1 4,-1 4,1 3,1` cuts the rope to 2.99 m. With the bed 1 mm further in, any rope will do. That errs on the safe side, but README.md doesn't warn of it.
+
+### What I tried
+- Two walks in Chromium, stopped at nine moments in all, and 13 other pictures by eye. Plans of 15 and 120 stakes printed whole on A4, from part-way through their animations.
+- Both laps' limits on 2,000 random convex buildings, with up to 90 m of rope, against my own model. All matched. By hand, a rope that winds on past its own stake, and one that ends just at a corner.
+- 1,400 pens of posts and thin fences that overlap by about 2 mm, from 20 cm to 6 km across. The goat got out of none.
+- 2,000 walled yards of known area, turned at five angles, with about half of them over 500 km from 0,0. All matched to the five figures given.
+- The smallholding cut short at every byte. `-o` to a link, a device, a folder and a missing folder. Tabs, joiners and odd spaces in names, and the largest `--seconds`. A lone CR doesn't end a comment, so a bed after one is ignored, but I doubt that a real file would have one.
+- Times with 100 trees and 20 fenced-off beds or 180 open ones, with 400 trees, and with a fence of 200 posts. The slowest was 65 s, for a plan among 100 trees of radius 0.5 on a 40 m rope.
