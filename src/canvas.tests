@@ -1,4 +1,5 @@
 import ./maps { Drawn, Kind }
+import ./viewer { deepest }
 
 test "a long bed just beyond the grazed ground is on the map, with the end of the dotted way" {
   kind = each(Kind.all)
@@ -8,4 +9,44 @@ test "a long bed just beyond the grazed ground is on the map, with the end of th
   if kind is :walk {
     expect drawn.end_of_way() is some(end) and drawn.has(end, inset: 20.0)
   }
+}
+
+// README.md's rectangle, in pixels, less one for rounding.
+fn near_ground(drawn: Drawn, kind: Kind) -> Box {
+  var spots = drawn.grazed().join([])
+  if kind is :plan {
+    spots.extend(drawn.svg.only("id", "paddock").value("points").points())
+  }
+
+  ground = Box.around(spots)
+  reach = 0.75 * ground.extent().max_abs_component() - 1.0
+  Box { low: ground.low - vec2(reach, reach), high: ground.high + vec2(reach, reach) }
+}
+
+fn is_in(box: Box, spot: Spot) -> Bool { spot.max(box.low).min(box.high) == spot }
+
+test "the nearest part of each near bed and obstacle is on the map" (seed: u32, kind: Kind) {
+  drawn = Drawn.new(maps.sprawling_field(seed, each(1, 3)), kind)
+  (near, grazed) = (near_ground(drawn, kind), drawn.grazed())
+  for shape in drawn.shapes {
+    border = maps.border(shape, 12.0)
+    if not border.any(spot => is_in(near, spot)) { continue }
+    gaps = border.map(spot => (spot, -deepest(grazed, spot)))
+    (_, least) = gaps.min_by(((_, gap)) => gap) else panic("a shape has a border")
+
+    // Two parts may be as near as each other.
+    expect gaps.any(((spot, gap)) => gap < max(least, 0.0) + 1.0 and drawn.has(spot, inset: 20.0))
+  }
+
+  if drawn.end_of_way() is some(end) and is_in(near, end) { expect drawn.has(end, inset: 20.0) }
+}
+
+test "a bed is near up to three quarters of the grazed ground's width from it, however long it is" {
+  (half, kind) = (each(1, 15, 900_000), each(Kind.all))
+  (south, is_near) = each(("12.4", true), ("12.6", false))
+  alone = "stake: 0,0\nrope: 5\npaddock: -0.9,-0.9 0.9,-0.9 0.9,0.9 -0.9,0.9\n"
+  bed = "bed: -{half},{south} {half},{south} {half},14 -{half},14"
+  drawn = Drawn.new(Field.read(alone + bed), kind)
+  expect drawn.has(drawn.shapes[0][0].mix(drawn.shapes[0][1], 0.5)) == is_near
+  expect is_near or drawn.grazed() == Drawn.new(Field.read(alone), kind).grazed()
 }

@@ -1,7 +1,9 @@
 // The map in either kind of picture, as it's read back from the SVG. All of this is in pixels.
+import math { tau }
+import random
 import vectors { vec2 }
 import ./field { Field }
-import ./model { Spot }
+import ./model { Spot, direction }
 import ./picture
 import ./plan { Plan }
 import ./plan_picture
@@ -38,7 +40,72 @@ pub fn Drawn.end_of_way(self) -> Spot? {
   try way.value("points").points().last()
 }
 
-// The ticket's first case, with a paddock.
+// The slices of grazed ground.
+pub fn Drawn.grazed(self) -> List<List<Spot>> {
+  groups = @svg.all("id", "grazed") + @svg.all("class", "ground")
+  groups.flat_map(group => @svg.children(group.get("id"))).map(slice => slice.value("d").polygon())
+}
+
+// Spots all along a polygon's border, no more than `gap` apart.
+pub fn border(polygon: [Spot], gap: F64) -> List<Spot> {
+  var spots = List<Spot>()
+  for i, corner in polygon {
+    next = polygon[(i + 1) % polygon.size]
+    count = ((next - corner).length() / gap).to_int_clamped(0, 1_000_000) + 1
+    for step in 0..count { spots.push(corner.mix(next, F64(step) / F64(count))) }
+  }
+
+  spots
+}
+
+fn between(edit rng: random.Rng, low: F64, high: F64) -> F64 { low + (high - low) * rng.float() }
+
+fn oblong(left: F64, width: F64, depth: F64) -> List<Spot> {
+  [vec2(left, 0.0), vec2(left + width, 0.0), vec2(left + width, depth), vec2(left, depth)]
+}
+
+// In metres: a small plot, a long strip, a U, a triangle, or a row of plots.
+fn random_outlines(edit rng: random.Rng) -> List<List<Spot>> {
+  (width, depth) = (between(edit rng, 0.2, 3.0), between(edit rng, 0.2, 4.0))
+  long = between(edit rng, 8.0, 60.0)
+  match rng.below(5) {
+    0 => [oblong(0.0, width, depth)]
+    1 => [oblong(-long, long * between(edit rng, 1.0, 3.0), depth)]
+    2 => {
+      (outer, inner) = (long / 4.0, long / 4.0 - width / 2.0)
+      arm: List<Spot> = [vec2(inner, 0.0), vec2(inner, -long), vec2(outer, -long), vec2(outer, depth)]
+      [arm + arm.reversed().map(corner => vec2(-corner.x, corner.y))]
+    }
+    3 => [[vec2(-long, 0.0), vec2(width, 0.0), vec2(depth, long)]]
+    else => List.filled_by(4, i => oblong(F64(i) * (width + 0.4), width, depth))
+  }
+}
+
+// Shapes of all lengths, at all angles and distances. They may overlap. A plan has room for a stake.
+pub fn sprawling_field(seed: u32, shape_count: Int) -> Field {
+  var rng = random.new(seed)
+  loop {
+    var text = "stake: 0,0\nrope: {3 + rng.below(8)}\npaddock: -2,-2 2,-2 2,2 -2,2\n"
+    for i in 0..shape_count {
+      turn = direction(tau * if rng.below(2) == 0 { rng.float() } else { F64(rng.below(4)) / 4.0 })
+      away = vec2(between(edit rng, -3.0, 3.0), between(edit rng, 2.0, 22.0))
+      kind = if rng.below(3) == 0 { "building" } else { "bed" }
+      for j, outline in random_outlines(edit rng) {
+        corners = outline.map(corner => (corner + away).rotate(turn))
+        points = corners.map(corner => "{corner.x.to_fixed(3)},{corner.y.to_fixed(3)}")
+        text.add("{kind} {"Plot".first_bytes(1 + rng.below(4))} {i}-{j}: {points.join(" ")}\n")
+      }
+    }
+
+    field = Field.read(text) catch e {
+      expect e.message.starts_with("the stake is")
+      continue
+    }
+
+    if not Plan.new(field, 1).places.is_empty() { return field }
+  }
+}
+
 pub const strip_beyond_reach = """
   stake: 0,0
   rope: 5

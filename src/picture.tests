@@ -2,7 +2,7 @@ import random
 import ./canvas { map_top }
 import ./field { Field }
 import ./model { World }
-import ./viewer { Element, Svg, Value, depth_in }
+import ./viewer { Element, Svg, Value, deepest, depth_in }
 import ./walk
 
 fn drawn(text: Str) -> Text { draw(Survey.new(Field.read(text))) }
@@ -51,10 +51,6 @@ fn Shown.pixel(self, spot: Spot) -> Spot {
 
 fn Shown.shading(self, time: F64?) -> List<List<Spot>> {
   @svg.children("grazed").map(path => path.value("d", time).polygon())
-}
-
-fn deepest(shading: [List<Spot>], pixel: Spot) -> F64 {
-  shading.map(polygon => depth_in(polygon, pixel)).max_by(depth => depth) else -F64.infinity()
 }
 
 fn is_near(a: Spot, b: Spot, pixels: F64 = rounding) -> Bool { (a - b).length() < pixels }

@@ -173,3 +173,7 @@ pub fn depth_in(polygon: [Spot], pixel: Spot) -> F64 {
 
   if is_inside { nearest } else { -nearest }
 }
+
+pub fn deepest(shading: [List<Spot>], pixel: Spot) -> F64 {
+  shading.map(polygon => depth_in(polygon, pixel)).max_by(depth => depth) else -F64.infinity()
+}
