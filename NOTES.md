@@ -16,6 +16,7 @@
 9. Asking for more stakes never changes the earlier ones.
 10. With `--step`, every suggested rope is a whole number of steps, and so is every planned rope that isn't the field's own.
 11. With `--step 0.01`, every report and picture is the same as without `--step`.
+12. Some of every bed that's near the grazed ground is on the map.
 
 ## Other rules
 - The goat is a point at the rope's end, and fits through any gap that's wider than nothing.
@@ -32,7 +33,7 @@
 - With `--step`, that rope goes to the nearest whole number of steps, or the shorter of two that are equally near. It goes up only if the verdict on the longer rope would be safe. If it comes to no rope, the advice is to move the stake. Advice that names no length stays as it is.
 - Distances are printed to the nearest centimetre, and the verdict goes by the unrounded ones. So a bed at "5 m" may be out of reach of a 5 m rope.
 - The area includes any beds that are eaten, and is given to five figures.
-- The map leaves out beds and obstacles that are far from the grazed ground. The report has every bed.
+- The map also takes in any corner of a shape, and any end of a shortest way, that's near by README.md's rule. A far shape is drawn if it happens to fall on the map.
 - In both kinds of picture, an obstacle's label is left off where it would cover a stake or another label. Of two obstacles, the earlier in the field keeps its label. A bed always keeps its own.
 - The animation loops, and lasts at most 75 seconds unless `--seconds` says otherwise. A viewer that can't animate shows its end.
 - The picture is never saved over the field's file, whether that's named or redirected to standard input. What fed a pipe can't be known.

@@ -32,6 +32,12 @@ The goat is a point at the rope's end, so **measure the rope to its mouth**. exa
 
 It exits with 0 whether or not the garden is safe, 1 for a mistake in the field, 2 for a bad command line or a file that it can't read, and 3 if it can't write.
 
+## The map
+
+The map shows all the grazed ground, and the nearest part of every bed and obstacle that's near it. The rest of a long one may run off the edge, and far ones are left out. The report has every bed.
+
+To see what's near, draw the smallest north-south rectangle round the grazed ground, and in a plan round the paddock too. Then move each side out by three quarters of the longer side's length. A shape is near if any of it is inside. In the open, that's up to one and a half ropes beyond the goat's reach to the north, south, east or west.
+
 ## Ropes in round lengths
 
 If your tether is knotted every half metre, add `--step 0.5`, and the 9.61 m above becomes 9.5 m. A step is a whole number of centimetres, from 0.01 to 100 m.

@@ -6,6 +6,7 @@ import ./geometry { Spot }
 import ./outline { Outline }
 import ./survey { Survey }
 import ./tether { Move }
+import ./view { nearest_between }
 import ./walk
 
 // The page's layout, in pixels.
@@ -47,9 +48,74 @@ pub fn Box.centre(self) -> Spot { @low.mix(@high, 0.5) }
 
 pub fn Box.extent(self) -> Spot { @high - @low }
 
-// All that the goat grazes and the spots in `also`, with the beds and obstacles that are near
-// enough not to dwarf them.
-fn ground_to_show(grazing: [Move], field: Field, also: [Spot]) -> Box {
+pub fn Box.grown(self, by_each_way: Spot) -> Box {
+  Box { low: @low - by_each_way, high: @high + by_each_way }
+}
+
+pub fn Box.has(self, spot: Spot) -> Bool {
+  @low.x <= spot.x <= @high.x and @low.y <= spot.y <= @high.y
+}
+
+pub data Line { from: Spot, to: Spot }
+
+fn Line.nearest_to(self, spot: Spot) -> Spot { spot + nearest_between(@from - spot, @to - spot) }
+
+// The part of the line that's in the box.
+pub fn Line.within(self, box: Box) -> Line? {
+  var enters = 0.0, leaves = 1.0
+  for axis in 0..2 {
+    (start, along) = (@from.component(axis), (@to - @from).component(axis))
+    (low, high) = (box.low.component(axis) - start, box.high.component(axis) - start)
+    if low > max(along, 0.0) or high < min(along, 0.0) { return none }
+    if along == 0.0 { continue }
+    enters = max(enters, min(low / along, high / along))
+    leaves = min(leaves, max(low / along, high / along))
+  }
+
+  if enters > leaves { return none }
+  Line { from: @from.mix(@to, enters), to: @from.mix(@to, leaves) }
+}
+
+// How far a spot is from the border of the ground that a move sweeps.
+fn gap_to(move: Move, spot: Spot) -> F64 {
+  offset = spot - move.pivot.spot()
+  sides = [(Spot.zero(), move.from), (Spot.zero(), move.to), (move.from, move.to)]
+  var gap = F64.infinity()
+  for (from, to) in sides {
+    gap = min(gap, nearest_between(from - offset, to - offset).length())
+  }
+
+  is_facing = move.from.cross(offset) * offset.cross(move.to) > 0.0 and offset.dot(move.to) > 0.0
+  if move.rim is :arc and is_facing { (offset.length() - move.to.length()).abs() } else { gap }
+}
+
+// The spot of a shape's border that's nearest to the grazed ground, or to `centre` if there's none.
+fn nearest_part(sides: [Line], grazing: [Move], centre: Spot) -> Spot {
+  central = sides.map(side => side.nearest_to(centre))
+  var nearest = central.min_by(spot => (spot - centre).length()) else panic("a shape has sides")
+  var least = F64.infinity()
+  for move in grazing {
+    (pivot, radius) = (move.pivot.spot(), max(move.from.length(), move.to.length()))
+    for side in sides {
+      foot = side.nearest_to(pivot)
+      if (foot - pivot).length() - radius >= least { continue }
+      ends = [side.nearest_to(pivot + move.from), side.nearest_to(pivot + move.to)]
+      for spot in [foot, side.from, ends[0], ends[1]] {
+        gap = gap_to(move, spot)
+        if gap < least {
+          nearest = spot
+          least = gap
+        }
+      }
+    }
+  }
+
+  nearest
+}
+
+// All that the goat grazes and the spots in `also`, with whatever is near enough not to dwarf them:
+// the spots in `if_near`, the corners of beds and obstacles, and the nearest part of each.
+fn ground_to_show(grazing: [Move], field: Field, also: [Spot], if_near: [Spot]) -> Box {
   var spots = copy also
   for move in grazing {
     pivot = move.pivot.spot()
@@ -57,12 +123,15 @@ fn ground_to_show(grazing: [Move], field: Field, also: [Spot]) -> Box {
   }
 
   grazed = Box.around(spots)
-  near = max(grazed.extent().x, grazed.extent().y) * 0.75
-  (low, high) = (grazed.low - vec2(near, near), grazed.high + vec2(near, near))
-  beds = field.beds.flat_map(bed => bed.outline.edges)
-  for edge in field.yard.walls + beds {
-    spot = edge.from.spot()
-    if low.x <= spot.x <= high.x and low.y <= spot.y <= high.y { spots.push(spot) }
+  near = grazed.grown(vec2(0.75, 0.75) * grazed.extent().max_abs_component())
+  spots.append(if_near.filter(spot => near.has(spot)))
+  for outline in field.outlines() {
+    sides = outline.edges.map(edge => Line { from: edge.from.spot(), to: edge.to.spot() })
+    corners = sides.map(side => side.from).filter(corner => near.has(corner))
+    spots.extend(corners)
+    if corners.size < sides.size and sides.any(side => side.within(near) is not none) {
+      spots.push(nearest_part(sides, grazing, grazed.centre()))
+    }
   }
 
   Box.around(spots)
@@ -72,11 +141,17 @@ fn ground_to_show(grazing: [Move], field: Field, also: [Spot]) -> Box {
 pub data Canvas { centre: Spot, scale: F64, map_height: F64 }
 
 pub fn Canvas.new(survey: Survey) -> Canvas {
-  Canvas.around(walk.grazing_moves(survey.laps), survey.field)
+  ends = survey.ways.filter_map(way => way?.end)
+  Canvas.around(walk.grazing_moves(survey.laps), survey.field, if_near: ends)
 }
 
-pub fn Canvas.around(grazing: [Move], field: Field, also: [Spot] = []) -> Canvas {
-  ground = ground_to_show(grazing, field, also)
+pub fn Canvas.around(
+  grazing: [Move],
+  field: Field,
+  also: [Spot] = [],
+  if_near: [Spot] = [],
+) -> Canvas {
+  ground = ground_to_show(grazing, field, also, if_near)
   extent = ground.extent()
   scale = min((map_width - 2.0 * padding) / extent.x, (max_map_height - 2.0 * padding) / extent.y)
   map_height = max((extent.y * scale + 2.0 * padding).round(), min_map_height)

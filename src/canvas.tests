@@ -20,17 +20,15 @@ fn near_ground(drawn: Drawn, kind: Kind) -> Box {
 
   ground = Box.around(spots)
   reach = 0.75 * ground.extent().max_abs_component() - 1.0
-  Box { low: ground.low - vec2(reach, reach), high: ground.high + vec2(reach, reach) }
+  ground.grown(vec2(reach, reach))
 }
-
-fn is_in(box: Box, spot: Spot) -> Bool { spot.max(box.low).min(box.high) == spot }
 
 test "the nearest part of each near bed and obstacle is on the map" (seed: u32, kind: Kind) {
   drawn = Drawn.new(maps.sprawling_field(seed, each(1, 3)), kind)
   (near, grazed) = (near_ground(drawn, kind), drawn.grazed())
   for shape in drawn.shapes {
     border = maps.border(shape, 12.0)
-    if not border.any(spot => is_in(near, spot)) { continue }
+    if not border.any(spot => near.has(spot)) { continue }
     gaps = border.map(spot => (spot, -deepest(grazed, spot)))
     (_, least) = gaps.min_by(((_, gap)) => gap) else panic("a shape has a border")
 
@@ -38,7 +36,7 @@ test "the nearest part of each near bed and obstacle is on the map" (seed: u32, 
     expect gaps.any(((spot, gap)) => gap < max(least, 0.0) + 1.0 and drawn.has(spot, inset: 20.0))
   }
 
-  if drawn.end_of_way() is some(end) and is_in(near, end) { expect drawn.has(end, inset: 20.0) }
+  if drawn.end_of_way() is some(end) and near.has(end) { expect drawn.has(end, inset: 20.0) }
 }
 
 test "a bed is near up to three quarters of the grazed ground's width from it, however long it is" {
@@ -49,4 +47,15 @@ test "a bed is near up to three quarters of the grazed ground's width from it, h
   drawn = Drawn.new(Field.read(alone + bed), kind)
   expect drawn.has(drawn.shapes[0][0].mix(drawn.shapes[0][1], 0.5)) == is_near
   expect is_near or drawn.grazed() == Drawn.new(Field.read(alone), kind).grazed()
+}
+
+test "the dotted way's end is on the map, even if another part of its bed is nearer" {
+  field = Field.read("""
+    stake: 0,0
+    rope: 5
+    building: -99,5.5 11.5,5.5 11.5,5.6 -99,5.6
+    bed: -99,6 99,6 99,-99 -99,-99 -99,-11 98,-11 98,5.8 -99,5.8
+    """)
+  drawn = Drawn.new(field, :walk)
+  expect drawn.end_of_way() is some(end) and drawn.has(end, inset: 20.0)
 }

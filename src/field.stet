@@ -17,6 +17,11 @@ pub data Field {
   paddock: Outline?,
 }
 
+// The outline of each bed, and then of each obstacle.
+pub fn Field.outlines(self) -> List<Outline> {
+  @beds.map(bed => bed.outline) + @yard.obstacles.map(obstacle => obstacle.outline)
+}
+
 // `line` is none for something that's missing from the whole file.
 pub data Mistake { line: Int?, message: Text }
 

@@ -73,7 +73,12 @@ fn random_outlines(edit rng: random.Rng) -> List<List<Spot>> {
     1 => [oblong(-long, long * between(edit rng, 1.0, 3.0), depth)]
     2 => {
       (outer, inner) = (long / 4.0, long / 4.0 - width / 2.0)
-      arm: List<Spot> = [vec2(inner, 0.0), vec2(inner, -long), vec2(outer, -long), vec2(outer, depth)]
+      arm: List<Spot> = [
+        vec2(inner, 0.0),
+        vec2(inner, -long),
+        vec2(outer, -long),
+        vec2(outer, depth),
+      ]
       [arm + arm.reversed().map(corner => vec2(-corner.x, corner.y))]
     }
     3 => [[vec2(-long, 0.0), vec2(width, 0.0), vec2(depth, long)]]
@@ -81,7 +86,8 @@ fn random_outlines(edit rng: random.Rng) -> List<List<Spot>> {
   }
 }
 
-// Shapes of all lengths, at all angles and distances. They may overlap. A plan has room for a stake.
+// Shapes of all lengths, at all angles and distances. They may overlap. A plan has room for a
+// stake.
 pub fn sprawling_field(seed: u32, shape_count: Int) -> Field {
   var rng = random.new(seed)
   loop {
