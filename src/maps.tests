@@ -8,7 +8,7 @@ import ./picture
 import ./plan { Plan }
 import ./plan_picture
 import ./survey { Survey }
-import ./viewer { Svg }
+import ./viewer { Element, Svg }
 
 pub type Kind = walk | plan
 
@@ -38,6 +38,12 @@ pub fn Drawn.has(self, pixel: Spot, inset: F64 = 0.0) -> Bool {
 pub fn Drawn.end_of_way(self) -> Spot? {
   way = try @svg.all("class", "way").first_where(element => element.name == "polyline")
   try way.value("points").points().last()
+}
+
+// The label with these words, if the map has just one, and all of it shows.
+pub fn Drawn.label(self, words: Str) -> Element? {
+  [label] = @svg.all("class", "label").filter(label => label.text == words)[..] else return none
+  if label.corners().all(corner => @has(corner)) { label } else { none }
 }
 
 // The slices of grazed ground.

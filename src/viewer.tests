@@ -124,16 +124,25 @@ pub fn Svg.visible(self, class: Str, time: F64?) -> List<Element> {
   })
 }
 
-// Whether a label's letters come within `gap` of a pixel, each way. In Chromium, they're about 7.5
-// pixels wide, and go from 10 above the baseline to 3 below.
+// In Chromium, a label's letters are about 7.5 pixels wide, and go from 10 above the baseline to 3
+// below.
+fn Element.half_size(self) -> Spot { vec2(3.75 * F64(@text.char_count()), 6.5) }
+
+pub fn Element.middle(self) -> Spot { @place() - vec2(0.0, 3.5) }
+
+pub fn Element.corners(self) -> List<Spot> {
+  signs = [vec2(-1.0, -1.0), vec2(1.0, -1.0), vec2(1.0, 1.0), vec2(-1.0, 1.0)]
+  signs.map(sign => @middle() + @half_size().times(sign))
+}
+
+// Whether a label's letters come within `gap` of a pixel, each way.
 pub fn Element.covers(self, pixel: Spot, gap: Spot) -> Bool {
-  apart = pixel - (@place() - vec2(0.0, 3.5))
-  apart.x.abs() < 3.75 * F64(@text.char_count()) + gap.x and apart.y.abs() < 6.5 + gap.y
+  (apart, reach) = ((pixel - @middle()).abs(), @half_size() + gap)
+  apart.x < reach.x and apart.y < reach.y
 }
 
 pub fn Element.overprints(self, other: Element) -> Bool {
-  half = vec2(3.75 * F64(other.text.char_count()), 6.5)
-  @index != other.index and @covers(other.place() - vec2(0.0, 3.5), half)
+  @index != other.index and @covers(other.middle(), other.half_size())
 }
 
 // Spots along an arc. Its flags choose one of two circles through its ends, and a way round that.
