@@ -46,6 +46,12 @@ pub fn Drawn.label(self, words: Str) -> Element? {
   if label.corners().all(corner => @has(corner)) { label } else { none }
 }
 
+// The label of one of `shapes`, wherever it is. No two of them may have the same name.
+pub fn Drawn.label_of(self, shape: Int) -> Element? {
+  names = @field.beds.map(bed => bed.name) + @field.yard.obstacles.map(obstacle => obstacle.name)
+  try @svg.all("class", "label").first_where(label => label.text.cut(',').0 == names[shape])
+}
+
 // The slices of grazed ground.
 pub fn Drawn.grazed(self) -> List<List<Spot>> {
   groups = @svg.all("id", "grazed") + @svg.all("class", "ground")
