@@ -34,6 +34,7 @@
 - Distances are printed to the nearest centimetre, and the verdict goes by the unrounded ones. So a bed at "5 m" may be out of reach of a 5 m rope.
 - The area includes any beds that are eaten, and is given to five figures.
 - The map also takes in any corner of a shape, and any end of a shortest way, that's near by README.md's rule. A far shape is drawn if it happens to fall on the map.
+- A label goes by the part of its shape that's on the map, and lies wholly on the map. So there's none for a shape that's off the map or only in its outer four pixels, or for a name that's wider than the map.
 - In both kinds of picture, an obstacle's label is left off where it would cover a stake or another label. Of two obstacles, the earlier in the field keeps its label. A bed always keeps its own.
 - The animation loops, and lasts at most 75 seconds unless `--seconds` says otherwise. A viewer that can't animate shows its end.
 - The picture is never saved over the field's file, whether that's named or redirected to standard input. What fed a pipe can't be known.

@@ -160,6 +160,13 @@ pub fn Canvas.around(
 
 pub fn Canvas.map_bottom(self) -> F64 { map_top + @map_height }
 
+// The map, less enough of its edge to keep clear of its round corners.
+pub fn Canvas.inner_map(self) -> Box {
+  Box { low: vec2(margin, map_top), high: vec2(width - margin, @map_bottom()) }.grown(
+    vec2(-4.0, -4.0)
+  )
+}
+
 // The attributes of the map's rectangle.
 pub fn Canvas.map_place(self) -> Text {
   "x=\"{margin}\" y=\"{map_top}\" width=\"{map_width}\" height=\"{@map_height}\""

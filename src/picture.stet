@@ -86,7 +86,7 @@ fn bed_labels(canvas: Canvas, survey: Survey) -> List<Label> {
       ""
     }
 
-    found.push(Label.of_bed(canvas, bed.outline, bed.name + distance))
+    found.push(Label.of_bed(canvas, bed.outline, bed.name + distance, []) else continue)
   }
 
   found
@@ -118,7 +118,7 @@ pub fn ScaleBar.new(canvas: Canvas) -> ScaleBar {
   left = vec2(margin + 18.0, canvas.map_bottom() - 16.0)
   pixels = length * canvas.scale
   words = "{(length / 1000.0).to_fixed(6).without_trailing_zeros()} m"
-  ScaleBar { left, pixels, label: Label { at: left + vec2(pixels / 2.0, -2.0), words } }
+  ScaleBar { left, pixels, label: Label.new(left + vec2(pixels / 2.0, -6.0), words) }
 }
 
 pub fn ScaleBar.svg(self, colour: Str) -> Text {

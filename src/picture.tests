@@ -49,6 +49,8 @@ fn Shown.pixel(self, spot: Spot) -> Spot {
   @stake + (spot - @survey.field.stake.at.spot()).times(vec2(@scale, -@scale))
 }
 
+fn Shown.is_on_map(self, spot: Spot) -> Bool { Canvas.new(@survey).inner_map().has(@pixel(spot)) }
+
 fn Shown.shading(self, time: F64?) -> List<List<Spot>> {
   @svg.children("grazed").map(path => path.value("d", time).polygon())
 }
@@ -155,13 +157,9 @@ fn check_beds(world: World) {
     distance = status.cut_text(" from").0.cut(',').1
     words = if distance is some(away) { "bed {i + 1},{away}" } else { "bed {i + 1}" }
 
-    // The label is over the bed's middle, unless the map's edge would cut it there.
-    box = Box.around(bed.points)
-    var top = shown.pixel(vec2(box.centre().x, box.high.y))
-    inset = margin + 4.0 * F64(words.size)
-    if margin <= top.x <= width - margin { top.x = top.x.clamp(inset, width - inset) }
-    expect shown.svg.all("class", "label").first_where(label => label.text == words) is some(found)
-      and is_near(found.place(), top, 10.0)
+    if bed.points.any(spot => shown.is_on_map(spot)) {
+      expect shown.svg.all("class", "label").any(label => label.text == words)
+    }
   }
 
   expect shown.svg.children("in-reach").map(polygon => polygon.get("points")) == in_reach
@@ -172,6 +170,15 @@ test "each bed is drawn with its reported distance, and stained just if it's in 
 }
 
 test "a bed that runs off the map keeps its label on it" { check_beds(World.random(61)) }
+
+test "where there's room, a bed's label is just above its middle" {
+  shown = Shown.new(Field.read("stake: 0,0\nrope: 5\nbed: 1,1 4,1 4,3 1,3"))
+  expect is_near(
+    shown.svg.all("class", "label")[0].place(),
+    shown.pixel(vec2(2500.0, 3000.0)),
+    10.0,
+  )
+}
 
 test "of two beds, only the one in reach is stained, whichever comes first" {
   (near, far) = ("bed: 2,0 3,0 3,1\n", "bed: 6,0 7,0 7,1\n")
@@ -347,26 +354,6 @@ test "the label of a bed at the map's edge isn't cut off" {
     .any(label => label.text == "Strawberries, 125.5 m" and is_on_map(label))
 }
 
-// Whether the only obstacle's label would touch the stake or the scale bar's label.
-fn Shown.has_no_room_for(self, name: Str) -> Bool {
-  obstacle = @survey.field.yard.obstacles.first() else return false
-  (box, half) = (Box.of(obstacle.outline), 4.0 * F64(name.size))
-  var middle = @pixel(vec2(box.centre().x, box.low.y)) + vec2(0.0, 12.0)
-  inside = box.extent() * @scale
-  if inside.y > 24.0 and inside.x > 2.0 * half + 8.0 { middle = @pixel(box.centre()) }
-  middle.x = middle.x.clamp(margin + half, width - margin - half)
-
-  scale = @svg.all("class", "label").last() else panic("there's a scale bar")
-  others = [
-    (@stake, vec2(5.5, 5.5)),
-    (scale.place() - vec2(0.0, 4.0), vec2(4.0 * F64(scale.text.size) + 2.0, 8.0)),
-  ]
-
-  others.any(((at, reach)) => {
-    (at.x - middle.x).abs() < half + 2.0 + reach.x and (at.y - middle.y).abs() < 8.0 + reach.y
-  })
-}
-
 fn check_whole_label(seed: u32) {
   var rng = random.new(seed)
   (x, y) = ([-1, 1][rng.below(2)] * (2 + rng.below(22)), rng.below(21) - 10)
@@ -375,28 +362,21 @@ fn check_whole_label(seed: u32) {
   shapes = ["bed {name}: {corners}", "building {name}: {corners}", "post {name}: {x},{y} radius 1"]
   shown = Shown.new(Field.read("stake: 0,0\nrope: 10\n" + shapes[rng.below(3)]))
   label = shown.svg.all("class", "label")[0]
-  if shown.has_no_room_for(name) {
-    expect not label.text.starts_with(name)
-    return
-  }
-
   expect label.text.starts_with(name) and is_on_map(label)
 
   middle = shown.pixel(vec2(F64(x), F64(y)) * 1000.0)
   expect (label.number("x") - middle.x).abs() < 3.75 * F64(label.text.char_count())
+    or shown.svg.all("class", "pointer").size == 1
+  _ = check_labels(shown.survey.field)
 }
 
-test "everything on the map has its whole label there, above or below it, if there's room" (
-  seed: u32,
-) {
-  check_whole_label(seed)
-}
+test "everything on the map has its whole label there" (seed: u32) { check_whole_label(seed) }
 
-test "a long name that would run across the stake is left off" { check_whole_label(47) }
+test "a long name that would run across the stake goes elsewhere" { check_whole_label(47) }
 
-test "a bed that's left off the map has no label on it" {
+test "a bed that's left off the map has no label" {
   svg = Svg.read(drawn("stake: 0,0\nrope: 5\nbed: 90,0 91,0 91,1"))
-  expect svg.all("class", "label")[0].number("x") > width
+  expect svg.all("class", "label").map(label => label.text) == ["2 m"]
 }
 
 // Returns the names of the obstacles that have a label.
@@ -416,10 +396,10 @@ test "no obstacle's label covers the stake or another label" (seed: u32) {
   _ = check_labels(World.random(seed).field)
 }
 
-test "of a crowded row of posts, every other one has a label" {
+test "in a close row of posts, each has a label" {
   posts = List.filled_by(6, i => "post: {5 * i},42 radius 0.05\n").join("")
   expect check_labels(Field.read("stake: 0,0\nrope: 40\n" + posts))
-    == ["post 1", "post 3", "post 5"]
+    == List.filled_by(6, i => "post {i + 1}")
 }
 
 test "an obstacle's label gives way to the stake, a bed's label and the scale bar's" {
@@ -428,11 +408,13 @@ test "an obstacle's label gives way to the stake, a bed's label and the scale ba
     "post: 9,9 radius 0.05\nbed: 8.5,8 9.5,8 9,8.2",
     "post: -11.8,-9.95 radius 0.05\nbed: 11.8,10 11,10 11,9",
   )
-  expect check_labels(Field.read("stake: 0,0\nrope: 10\n" + crowded)).is_empty()
+  expect check_labels(Field.read("stake: 0,0\nrope: 10\n" + crowded)) == ["post 1"]
 }
 
 test "wide letters need more room" {
-  (name, kept) = each(("nnnnnn", 2), ("WWWWWW", 1), ("山羊山羊山羊", 1))
+  (name, fit_in_a_row) = each(("nnnnnn", true), ("WWWWWW", false), ("山羊山羊山羊", false))
   posts = "post {name}: 7,9.5 radius 0.05\npost {name}: 9.4,9.5 radius 0.05"
-  expect check_labels(Field.read("stake: 0,0\nrope: 10\n" + posts)).size == kept
+  labels = Svg.read(drawn("stake: 0,0\nrope: 10\n" + posts)).all("class", "label")
+  expect labels[0].text == name and labels[1].text == name
+  expect (labels[0].get("y") == labels[1].get("y")) == fit_in_a_row
 }

@@ -3,7 +3,6 @@
 import vectors { vec2 }
 import ./animation { shown_from }
 import ./canvas { Box, Canvas, escaped, map_width, margin, pair, text_at, width }
-import ./field { Bed }
 import ./film { Schedule }
 import ./geometry { Spot }
 import ./label { Label, obstacle_labels }
@@ -110,23 +109,17 @@ fn Sheet.stake_pixel(self, place: Place) -> Spot { @canvas.pixel(place.stake.at.
 
 // Below the stake, above it or to one side, wherever there's first room.
 fn Sheet.rope_label(self, place: Place, taken: [Box]) -> Label? {
-  (stake, words) = (@stake_pixel(place), "{metres.show(place.rope)} m")
-  aside = marker_radius + 1.0 + Label { at: stake, words }.box().extent().x / 2.0
-  offsets = [vec2(0.0, 22.0), vec2(0.0, -14.0), vec2(aside, 4.0), vec2(-aside, 4.0)]
-  choices = offsets.map(offset => Label.new(stake + offset, words))
+  on_stake = Label.new(@stake_pixel(place), "{metres.show(place.rope)} m")
+  aside = marker_radius + 1.0 + on_stake.half_size.x
+  offsets = [vec2(0.0, 18.0), vec2(0.0, -18.0), vec2(aside, 0.0), vec2(-aside, 0.0)]
+  choices = offsets.filter_map(offset => on_stake.moved_to(on_stake.middle + offset, @canvas))
   try choices.first_where(label => label.is_clear_of(taken))
-}
-
-// Above the bed, as in the walk's picture, unless a stake is there.
-fn Sheet.bed_label(self, bed: Bed, stakes: [Box]) -> Label {
-  above = Label.of_bed(@canvas, bed.outline, bed.name)
-  if above.is_clear_of(stakes) { above } else { Label.of_shape(@canvas, bed.outline, bed.name) }
 }
 
 fn Sheet.labels_and_stakes(self) -> Text {
   (field, places) = (@plan.field, @plan.places)
   var taken = places.map(place => Box.about(@stake_pixel(place), marker_radius))
-  on_beds = field.beds.map(bed => @bed_label(bed, taken))
+  on_beds = field.beds.filter_map(bed => Label.of_bed(@canvas, bed.outline, bed.name, taken))
   taken.append(on_beds.map(label => label.box()) + [ScaleBar.new(@canvas).label.box()])
 
   var ropes = List<Label?>()
