@@ -1,6 +1,8 @@
 import ./field { Field }
 import ./maps { Drawn, Kind }
-import ./viewer { depth_in }
+import ./model { World }
+import ./plan { Plan }
+import ./viewer { Element, depth_in }
 
 test "a long bed has its label, whether it's eaten or just out of reach" {
   eaten = Field.read("stake: 0,0\nrope: 5\nbed Beans: 3,-15 5,-15 5,15 3,15")
@@ -31,11 +33,59 @@ test "a lone shape has its label on the map, just if some of it is there" (seed:
   if drawn.shapes.size == 1 { check_all_named(drawn) }
 }
 
+// Positions are written to a tenth of a pixel.
+const rounding = 0.15
+
+fn is_over(label: Element, shape: [Spot]) -> Bool {
+  shape.any(corner => label.covers(corner, Spot.zero()))
+    or maps.border(label.corners(), 3.0).any(spot => depth_in(shape, spot) > 0.0)
+}
+
+// A reader takes a label to name what its line points at. If it has none, it names what it's on or
+// nearest to, and it's a puzzle if it runs over anything else.
+fn check_belonging(drawn: Drawn) {
+  for i, shape in drawn.shapes {
+    label = drawn.label_of(i) else continue
+    others = drawn.shapes[..i] + drawn.shapes[i + 1..]
+    depth = depth_in(shape, label.middle())
+    expect depth > 0.0 or others.all(other => depth_in(other, label.middle()) < 0.0)
+    if drawn.pointer_of(label) is some(line) {
+      expect label.covers(line[0], vec2(0.0, 3.0))
+      expect drawn.has(line[1]) and depth_in(shape, line[1]) > -rounding
+    } else {
+      expect depth > -18.0
+      for other in others {
+        other_depth = depth_in(other, label.middle())
+        expect (depth > 0.0 and other_depth > 0.0)
+          or (other_depth < depth and not is_over(label, other))
+      }
+    }
+  }
+
+  // On a bed, a rope's length would be taken for the bed's distance.
+  for rope in drawn.svg.visible("label", none)
+      .filter(label => label.parent != drawn.svg.only("id", "beds").parent) {
+    expect drawn.shapes.all(shape => depth_in(shape, rope.middle()) < 0.0)
+  }
+}
+
+test "each label belongs plainly to its own shape" (seed: u32, kind: Kind) {
+  check_belonging(Drawn.new(maps.sprawling_field(seed, each(3, 8)), kind))
+}
+
+test "so does each label among shapes that touch and overlap" (seed: u32, kind: Kind) {
+  field = World.with_paddock(seed).0.field
+  if kind is :walk or not Plan.new(field, 1).places.is_empty() {
+    check_belonging(Drawn.new(field, kind))
+  }
+}
+
 // Both shapes have labels, and the first one's isn't on the second.
 fn check_not_misplaced(lines: Str) {
   field = Field.read("{lines}\npaddock: -10,-10 10,-10 10,10 -10,10")
   drawn = Drawn.new(field, each(Kind.all))
   check_all_named(drawn)
+  check_belonging(drawn)
   expect drawn.label_of(0) is some(label) and depth_in(drawn.shapes[1], label.middle()) < 0.0
 }
 

@@ -52,6 +52,12 @@ pub fn Drawn.label_of(self, shape: Int) -> Element? {
   try @svg.all("class", "label").first_where(label => label.text.cut(',').0 == names[shape])
 }
 
+// The two ends of the line that joins a label to its shape.
+pub fn Drawn.pointer_of(self, label: Element) -> List<Spot>? {
+  line = @svg.elements[label.index - 2]
+  if line.get("class") == "pointer" { line.value("points").points() } else { none }
+}
+
 // The slices of grazed ground.
 pub fn Drawn.grazed(self) -> List<List<Spot>> {
   groups = @svg.all("id", "grazed") + @svg.all("class", "ground")
