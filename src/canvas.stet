@@ -60,6 +60,14 @@ pub data Line { from: Spot, to: Spot }
 
 fn Line.nearest_to(self, spot: Spot) -> Spot { spot + nearest_between(@from - spot, @to - spot) }
 
+fn Line.parts(self, a: Spot, b: Spot) -> Bool {
+  (@to - @from).cross(a - @from) * (@to - @from).cross(b - @from) < 0.0
+}
+
+pub fn Line.crosses(self, other: Line) -> Bool {
+  @parts(other.from, other.to) and other.parts(@from, @to)
+}
+
 // The part of the line that's in the box.
 pub fn Line.within(self, box: Box) -> Line? {
   var enters = 0.0, leaves = 1.0

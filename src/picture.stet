@@ -5,7 +5,8 @@ import ./canvas { Box, Canvas, escaped, margin, number, pair, text_at, width }
 import ./film { Film }
 import ./garden
 import ./geometry { Sense, Spot }
-import ./label { Label, obstacle_labels }
+import ./label { Label }
+import ./layout { Layout }
 import ./metres
 import ./report
 import ./survey { Survey }
@@ -77,7 +78,7 @@ fn nearest_way(canvas: Canvas, survey: Survey) -> Text {
   "<polyline class=\"way\" points=\"{nearest.spots().map(spot => canvas.at(spot)).join(" ")}\"/>\n"
 }
 
-fn bed_labels(canvas: Canvas, survey: Survey) -> List<Label> {
+fn bed_labels(layout: Layout, survey: Survey) -> List<Label> {
   var found = List<Label>()
   for i, bed in survey.field.beds {
     distance = if survey.ways[i] is some(way) {
@@ -86,17 +87,18 @@ fn bed_labels(canvas: Canvas, survey: Survey) -> List<Label> {
       ""
     }
 
-    found.push(Label.of_bed(canvas, bed.outline, bed.name + distance, []) else continue)
+    found.push(layout.bed_label(i, bed.name + distance, []) else continue)
   }
 
   found
 }
 
 fn labels(canvas: Canvas, survey: Survey) -> Text {
-  on_beds = bed_labels(canvas, survey)
+  layout = Layout.new(survey.field, canvas)
+  on_beds = bed_labels(layout, survey)
   on_stake = Box.about(canvas.pixel(survey.field.stake.at.spot()), stake_radius + 1.0)
   taken = on_beds.map(label => label.box()) + [on_stake, ScaleBar.new(canvas).label.box()]
-  (obstacle_labels(canvas, survey.field.yard, taken) + on_beds).map(label => label.svg()).join("")
+  (layout.obstacle_labels(taken) + on_beds).map(label => label.svg()).join("")
 }
 
 fn flag(pixel: Spot, sense: Sense) -> Text {

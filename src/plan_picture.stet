@@ -5,7 +5,8 @@ import ./animation { shown_from }
 import ./canvas { Box, Canvas, escaped, map_width, margin, pair, text_at, width }
 import ./film { Schedule }
 import ./geometry { Spot }
-import ./label { Label, obstacle_labels }
+import ./label { Label }
+import ./layout { Layout }
 import ./metres
 import ./picture { ScaleBar, art }
 import ./plan { Place, Plan }
@@ -107,29 +108,23 @@ fn Sheet.marker(self, pixel: Spot, index: Size) -> Text {
 
 fn Sheet.stake_pixel(self, place: Place) -> Spot { @canvas.pixel(place.stake.at.spot()) }
 
-// Below the stake, above it or to one side, wherever there's first room.
-fn Sheet.rope_label(self, place: Place, taken: [Box]) -> Label? {
-  on_stake = Label.new(@stake_pixel(place), "{metres.show(place.rope)} m")
-  aside = marker_radius + 1.0 + on_stake.half_size.x
-  offsets = [vec2(0.0, 18.0), vec2(0.0, -18.0), vec2(aside, 0.0), vec2(-aside, 0.0)]
-  choices = offsets.filter_map(offset => on_stake.moved_to(on_stake.middle + offset, @canvas))
-  try choices.first_where(label => label.is_clear_of(taken))
-}
-
 fn Sheet.labels_and_stakes(self) -> Text {
   (field, places) = (@plan.field, @plan.places)
   var taken = places.map(place => Box.about(@stake_pixel(place), marker_radius))
-  on_beds = field.beds.filter_map(bed => Label.of_bed(@canvas, bed.outline, bed.name, taken))
+  layout = Layout.new(field, @canvas)
+  on_beds = List
+    .filled_by(field.beds.size, i => layout.bed_label(i, field.beds[i].name, taken))
+    .filter_map(label => label)
   taken.append(on_beds.map(label => label.box()) + [ScaleBar.new(@canvas).label.box()])
 
   var ropes = List<Label?>()
-  for place in places {
-    rope = @rope_label(place, taken)
+  for i, place in places {
+    rope = layout.stake_label(taken[i], "{metres.show(place.rope)} m", taken)
     if rope is some(label) { taken.push(label.box()) }
     ropes.push(rope)
   }
 
-  names = (obstacle_labels(@canvas, field.yard, taken) + on_beds).map(label => label.svg())
+  names = (layout.obstacle_labels(taken) + on_beds).map(label => label.svg())
   stakes = @in_turn(i => @marker(@stake_pixel(places[i]), i) + (ropes[i]?.svg() else ""))
   (names + stakes).join("")
 }

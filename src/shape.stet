@@ -41,6 +41,10 @@ pub fn Shape.border_meets(self, box: Box) -> Bool {
 
 pub fn Shape.meets(self, box: Box) -> Bool { @border_meets(box) or @has(box.centre()) }
 
+pub fn Shape.is_crossed_by(self, line: Line) -> Bool {
+  line.within(@box) is not none and @shown.any(side => side.crosses(line))
+}
+
 // The middle of a side, and more spots along it if it's long.
 fn spots_along(side: Line) -> List<Spot> {
   pairs = ((side.to - side.from).length() / 48.0).to_int() else panic("it's on the map")
