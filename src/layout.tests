@@ -115,3 +115,20 @@ test "a bed's label isn't on the shed that it backs on to" {
     building Shed: -3,6 3,6 3,9 -3,9
     """)
 }
+
+test "beds side by side all have labels that can be read" {
+  field = Field.read("""
+    stake: 0,0
+    rope: 10
+    paddock: -10,-10 10,-10 10,10 -10,10
+    bed Carrots: -3,9 -1.8,9 -1.8,12 -3,12
+    bed Onions: -1.2,9 0,9 0,12 -1.2,12
+    bed Lettuce: 0.6,9 1.8,9 1.8,12 0.6,12
+    bed Beans: 2.4,9 3.6,9 3.6,12 2.4,12
+    """)
+  drawn = Drawn.new(field, each(Kind.all))
+  check_all_named(drawn)
+  check_belonging(drawn)
+  labels = drawn.svg.all("class", "label")
+  expect not labels.any(label => labels.any(other => label.overprints(other)))
+}
