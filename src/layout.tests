@@ -1,5 +1,7 @@
+import vectors { vec2 }
 import ./field { Field }
 import ./maps { Drawn, Kind }
+import ./metres
 import ./model { World }
 import ./plan { Plan }
 import ./viewer { Element, depth_in }
@@ -129,6 +131,83 @@ test "beds side by side all have labels that can be read" {
   drawn = Drawn.new(field, each(Kind.all))
   check_all_named(drawn)
   check_belonging(drawn)
-  labels = drawn.svg.all("class", "label")
-  expect not labels.any(label => labels.any(other => label.overprints(other)))
+  check_legible(drawn)
+}
+
+// Where each thing that's drawn over the labels is, and how far it reaches each way.
+fn marks(drawn: Drawn) -> List<(Spot, Spot)> {
+  drawn.svg.elements.filter_map(element => {
+    at = try element.value("transform").points().first()
+    if element.get("r") == "4.5" { return (at, vec2(5.5, 5.5)) }
+    if element.get("class") == "stake" { return (at, vec2(9.5, 9.5)) }
+    if element.get("href") == "#flag" { return (at + vec2(7.0, -10.0), vec2(7.0, 10.0)) }
+    is_goat = drawn.svg.all("href", "#goat").any(goat => goat.parent == element.index)
+    if is_goat { (at, vec2(28.0, 20.0)) } else { none }
+  })
+}
+
+// In the still picture, each label is wholly on the map, and clear of the stakes, the flags, the
+// goat, the other labels and their lines.
+fn check_legible(drawn: Drawn) {
+  (labels, in_the_way) = (drawn.svg.all("class", "label"), marks(drawn))
+  lines =
+    labels.filter_map(label => drawn.pointer_of(label)).flat_map(line => maps.border(line, 4.0))
+  for label in labels {
+    expect label.corners().all(corner => drawn.has(corner))
+    expect not labels.any(other => label.overprints(other))
+    expect not in_the_way.any(((at, reach)) => label.covers(at, reach))
+    expect not lines.any(spot => label.covers(spot, Spot.zero()))
+  }
+}
+
+test "every label can be read" (seed: u32, kind: Kind) {
+  check_legible(Drawn.new(maps.sprawling_field(seed, each(3, 25)), kind))
+}
+
+test "with a few shapes, there's room for all of their labels" (seed: u32, kind: Kind) {
+  check_all_named(Drawn.new(maps.sprawling_field(seed, 3), kind))
+}
+
+// More beds with long names than the map has room for, in one place. The last ones are nearest.
+fn crowd_of_beds(count: Int) -> Text {
+  List
+    .filled_by(count, i => {
+      west = metres.show(6000 + 2 * (count - i))
+      "bed Michaelmas daisies {i}: {west},0 6.5,-0.1 6.5,0.1\n"
+    })
+    .join("")
+}
+
+const crowded = "stake: 0,0\nrope: 5\npaddock: -1,-1 1,-1 1,1 -1,1\n"
+
+// Whether each shape has a label.
+fn named_in(lines: Str, kind: Kind) -> List<Bool> {
+  drawn = Drawn.new(Field.read(crowded + lines), kind)
+  check_legible(drawn)
+  check_belonging(drawn)
+  List.filled_by(drawn.shapes.size, i => drawn.label_of(i) is not none)
+}
+
+// Some are named and some aren't, and those that are come first.
+fn is_first_come(named: [Bool]) -> Bool {
+  named.has(true) and named.has(false) and named.reversed().is_sorted()
+}
+
+test "on a crowded map, the nearer beds get room first, or in a plan the earlier" {
+  expect is_first_come(named_in(crowd_of_beds(80), :walk).reversed())
+  expect is_first_come(named_in(crowd_of_beds(80), :plan))
+}
+
+test "of beds that are equally near, and of obstacles, the earlier get room first" {
+  kind = each("bed", "building")
+  same = List.filled_by(80, i => "{kind} Michaelmas daisies {i}: 6,0 6.5,-0.1 6.5,0.1\n")
+  expect is_first_come(named_in(same.join(""), each(Kind.all)))
+}
+
+test "an obstacle waits for the beds, and a walled-off bed for the others" {
+  shed = "building Michaelmas daisy shed: 6.3,-0.01 6.32,-0.01 6.32,0.01 6.3,0.01\n"
+  walled_off = "bed Michaelmas daisy seeds: 6.305,0 6.31,0 6.31,0.005\n"
+  expect named_in(shed + walled_off, :walk) == [true, true]
+  named = named_in(shed + walled_off + crowd_of_beds(80), :walk)
+  expect not named[0] and named[80] and not named[81]
 }

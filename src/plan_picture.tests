@@ -127,12 +127,12 @@ test "a plan of no stakes still shows the paddock and its total" {
   expect not svg.contains("<animate") and not svg.contains("NaN")
 }
 
-test "no label of an obstacle or a rope covers a stake or another label" (seed: u32) {
+test "no label covers a stake or another label" (seed: u32) {
   shown = Shown.new(World.with_paddock(seed).0.field, 20) else return
   labels = shown.svg.all("class", "label")
 
   // The first is the scale bar's.
-  for label in labels[1..].filter(label => not label.text.starts_with("bed")) {
+  for label in labels[1..] {
     expect not shown.markers().any(pixel => label.covers(pixel, vec2(9.5, 9.5)))
     expect not labels.any(other => label.overprints(other))
   }
