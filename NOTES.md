@@ -17,6 +17,7 @@
 10. With `--step`, every suggested rope is a whole number of steps, and so is every planned rope that isn't the field's own.
 11. With `--step 0.01`, every report and picture is the same as without `--step`.
 12. Some of every bed that's near the grazed ground is on the map.
+13. Every label can be read, and belongs plainly to the shape that it names.
 
 ## Other rules
 - The goat is a point at the rope's end, and fits through any gap that's wider than nothing.
@@ -36,7 +37,8 @@
 - The map also takes in any corner of a shape, and any end of a shortest way, that's near by README.md's rule. A far shape is drawn if it happens to fall on the map.
 - A label goes by the part of its shape that's on the map, and lies wholly on the map. So there's none for a shape that's off the map or only in its outer four pixels, or for a name that's wider than the map.
 - A label is on or beside its shape if it can't be taken there to name another. Otherwise a thin line, of up to about a third of the map's width, joins it to a dot on the shape. Its middle is never on another bed or obstacle, unless it's on its own shape too.
-- In both kinds of picture, an obstacle's label is left off where it would cover a stake or another label. Of two obstacles, the earlier in the field keeps its label. A bed always keeps its own.
+- No label covers another label, its line, a stake or the scale bar. None is under a flag, or under the goat or rope of the still picture, though they pass over labels as they move. No two lines cross. A label with no such place is left off.
+- Beds get room before obstacles do. In a walk, the nearer bed by the shortest way comes first, and walled-off ones last. Ties go to the earlier in the field, as do all beds in a plan, and obstacles. A plan's rope lengths come between the beds and the obstacles.
 - The animation loops, and lasts at most 75 seconds unless `--seconds` says otherwise. A viewer that can't animate shows its end.
 - The picture is never saved over the field's file, whether that's named or redirected to standard input. What fed a pipe can't be known.
 
@@ -48,5 +50,5 @@
 - A paddock that's missing or too large is reported with no line. An N of 2^63 or more is a bad command line.
 - The map goes on past the paddock, to show all the ground where the goat strays.
 - Ground has the colour of the first stake to reach it, and a line in each stake's colour marks where its rope ends. After eight stakes, each reuses the colour that's farthest away.
-- A list under the map has each stake's place, rope and fresh grass. The rope's length is also beside the stake on the map, if there's room off the beds and obstacles. Where stakes are close, a later one's number covers an earlier one's.
+- A list under the map has each stake's place, rope and fresh grass. The rope's length is also beside the stake on the map, if there's room off the beds and obstacles that's no nearer to another stake. Where stakes are close, a later one's number covers an earlier one's.
 - Each stake takes two seconds of the animation, or less if that would pass the 75.

@@ -38,6 +38,8 @@ The map shows all the grazed ground, and the nearest part of every bed and obsta
 
 To see what's near, draw the smallest north-south rectangle round the grazed ground, and in a plan round the paddock too. Then move each side out by three quarters of the longer side's length. A shape is near if any of it is inside. In the open, that's up to one and a half ropes beyond the goat's reach to the north, south, east or west.
 
+A label is on or beside its own shape, or is joined to it by a thin line. No label covers another or a stake, so **a crowded map may lack some**. Beds get room before obstacles do, and in a walk the nearest bed gets it first.
+
 ## Ropes in round lengths
 
 If your tether is knotted every half metre, add `--step 0.5`, and the 9.61 m above becomes 9.5 m. A step is a whole number of centimetres, from 0.01 to 100 m.

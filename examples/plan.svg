@@ -4,6 +4,9 @@
 text { font: 14px "Trebuchet MS", "DejaVu Sans", sans-serif; fill: #3b3226 }
 .title { font: bold 25px Georgia, "DejaVu Serif", serif }
 .label { font-size: 13px; text-anchor: middle; stroke: #fffaf0; stroke-width: 3.5px; stroke-linejoin: round; paint-order: stroke }
+.pointer-edge { fill: none; stroke: #fffaf0; stroke-width: 3 }
+.pointer { fill: none; stroke: #3b3226; stroke-width: 1.2 }
+.dot { fill: #fffaf0; stroke: #3b3226 }
 .badge { font-weight: bold; text-anchor: middle; fill: #fff }
 .building { fill: #a9746a; stroke: #573832; stroke-width: 1.5; stroke-linejoin: round }
 .post { fill: #a57c4c; stroke: #4d361d; stroke-width: 1.5; stroke-linejoin: round }
@@ -278,11 +281,11 @@ text { font: 14px "Trebuchet MS", "DejaVu Sans", sans-serif; fill: #3b3226 }
 <path d="M42,712v5h110.8v-5" fill="none" stroke="#3b3226" stroke-width="2"/>
 <text class="label" x="97.4" y="710">10 m</text>
 <text class="label" x="498.1" y="339.2">Barn</text>
-<text class="label" x="370.7" y="467.5">Hen house</text>
-<text class="label" x="381.8" y="351.2">Apple tree</text>
-<text class="label" x="492.6" y="465.3">Trough</text>
+<text class="label" x="370.7" y="466.5">Hen house</text>
+<text class="label" x="381.8" y="350.2">Apple tree</text>
+<text class="label" x="492.6" y="464.3">Trough</text>
 <text class="label" x="503.7" y="278.3">Roses</text>
-<text class="label" x="298.7" y="433.4">Cabbages</text>
+<text class="label" x="315.4" y="499.7">Cabbages</text>
 <text class="label" x="597.8" y="344.8">Beans</text>
 <g><animate attributeName="visibility" calcMode="discrete" dur="15.56s" repeatCount="indefinite" keyTimes="0;0.0642857" values="hidden;visible"/>
 <g class="stake" transform="translate(337.5,307.5)">

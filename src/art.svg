@@ -2,6 +2,7 @@
 text { font: 14px "Trebuchet MS", "DejaVu Sans", sans-serif; fill: #3b3226 }
 .title { font: bold 25px Georgia, "DejaVu Serif", serif }
 .label { font-size: 13px; text-anchor: middle; stroke: #fffaf0; stroke-width: 3.5px; stroke-linejoin: round; paint-order: stroke }
+.pointer-edge { fill: none; stroke: #fffaf0; stroke-width: 3 }
 .pointer { fill: none; stroke: #3b3226; stroke-width: 1.2 }
 .dot { fill: #fffaf0; stroke: #3b3226 }
 .badge { font-weight: bold; text-anchor: middle; fill: #fff }

@@ -84,6 +84,11 @@ pub fn Line.within(self, box: Box) -> Line? {
   Line { from: @from.mix(@to, enters), to: @from.mix(@to, leaves) }
 }
 
+// Most lines are nowhere near most boxes, so that's tested first.
+pub fn Line.meets(self, box: Box) -> Bool {
+  Box { low: @from.min(@to), high: @from.max(@to) }.overlaps(box) and @within(box) is not none
+}
+
 // How far a spot is from the border of the ground that a move sweeps.
 fn gap_to(move: Move, spot: Spot) -> F64 {
   offset = spot - move.pivot.spot()
@@ -137,7 +142,7 @@ fn ground_to_show(grazing: [Move], field: Field, also: [Spot], if_near: [Spot]) 
     sides = outline.edges.map(edge => Line { from: edge.from.spot(), to: edge.to.spot() })
     corners = sides.map(side => side.from).filter(corner => near.has(corner))
     spots.extend(corners)
-    if corners.size < sides.size and sides.any(side => side.within(near) is not none) {
+    if corners.size < sides.size and sides.any(side => side.meets(near)) {
       spots.push(nearest_part(sides, grazing, grazed.centre()))
     }
   }

@@ -27,11 +27,6 @@ pub fn Label.moved_to(self, middle: Spot, canvas: Canvas) -> Label? {
   if room.has(moved) { Label { ..self, middle: moved } } else { none }
 }
 
-pub fn Label.is_clear_of(self, taken: [Box]) -> Bool {
-  box = @box()
-  not taken.any(other => box.overlaps(other))
-}
-
 // It leaves from the label's top or bottom, since where the words end depends on the font.
 pub fn Label.pointer(self) -> Line? {
   target = try @target
@@ -42,8 +37,10 @@ pub fn Label.pointer(self) -> Line? {
 pub fn Label.svg(self) -> Text {
   words = text_at(@middle + vec2(0.0, 4.0), "label", @words)
   line = @pointer() else return words
+  points = "{pair(line.from)} {pair(line.to)}"
   """
-    <polyline class="pointer" points="{pair(line.from)} {pair(line.to)}"/>
+    <polyline class="pointer-edge" points="{points}"/>
+    <polyline class="pointer" points="{points}"/>
     <circle class="dot" transform="translate({pair(line.to)})" r="2"/>
     {words}
     """

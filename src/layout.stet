@@ -1,16 +1,49 @@
-// Where each label goes, so that it's plain what it names. All of this is in pixels.
+// Where each label goes, to be read easily and to name just one thing. All of this is in pixels.
 import vectors { vec2 }
-import ./canvas { Box, Canvas, fits_in }
+import ./canvas { Box, Canvas, Line, fits_in }
 import ./field { Field }
 import ./geometry { Spot }
 import ./label { Label }
 import ./shape { Shape }
 
-// `shapes` has each bed, and then each obstacle. One that's off the map is none.
-pub type Layout { field: read Field, canvas: Canvas, shapes: List<Shape?> }
+// Labels are added one at a time, and each has to make do with the room that's left.
+pub type Layout {
+  field: read Field,
+  canvas: Canvas,
+  shapes: List<Shape?>,  // Each bed, and then each obstacle. One that's off the map is none.
+  marks: List<Box>,      // What no label may cover, though a line may pass under it.
+  taken: List<Box>,      // The labels so far.
+  // Those that join labels to shapes, and any others that would strike through one.
+  lines: List<Line>,
+}
 
-pub fn Layout.new(field: Field, canvas: Canvas) -> Layout {
-  Layout { field, canvas, shapes: field.outlines().map(outline => Shape.new(canvas, outline)) }
+pub fn Layout.new(
+  field: Field,
+  canvas: Canvas,
+  take marks: List<Box>,
+  scale_bar: Box,
+  take lines: List<Line> = [],
+) -> Layout {
+  shapes = field.outlines().map(outline => Shape.new(canvas, outline))
+  Layout { field, canvas, shapes, marks, taken: [scale_bar], lines }
+}
+
+fn Layout.is_in_way_of(self, line: Line) -> Bool {
+  @taken.any(other => line.meets(other)) or @lines.any(other => line.crosses(other))
+}
+
+fn Layout.has_room_for(self, label: Label) -> Bool {
+  box = label.box()
+  not @taken.any(other => box.overlaps(other))
+    and not @lines.any(line => line.meets(box))
+    and not @marks.any(mark => box.overlaps(mark))
+    and not (label.pointer() is some(line) and @is_in_way_of(line))
+}
+
+fn Layout.keep(edit self, take label: Label) -> Label {
+  @taken.push(label.box())
+  if label.pointer() is some(line) { @lines.push(line) }
+  label
 }
 
 // Whether any shape on the map passes the test, apart from `own`.
@@ -49,15 +82,15 @@ fn is_on(shape: Shape, label: Label) -> Bool {
   shape.has(label.middle) and not shape.border_meets(Box.about(label.middle, 0.5))
 }
 
-// On the shape or beside it, where it can't be taken to name another. Apart from the usual place,
-// these keep off the shape's border, so that they can't hide a small one.
-fn Layout.close_to(self, shape: Shape, own: Size, usual: Label, taken: [Box]) -> Label? {
-  middles = [below(shape.box), above(shape.box)]
-    + shape.inner_spots()
-    + shape.border_spots().flat_map(spot => [spot + beside, spot - beside])
-  for i, middle in [usual.middle] + from_centre_out(middles, shape) {
+// Beside the shape, or else on it, where it can't be taken to name another. Apart from the usual
+// place, these keep off the shape's border, so that they can't hide a small one.
+fn Layout.close_to(self, shape: Shape, own: Size, usual: Label) -> Label? {
+  by_border = shape.border_spots().flat_map(spot => [spot + beside, spot - beside])
+  outside = from_centre_out([below(shape.box), above(shape.box)] + by_border, shape)
+    .filter(spot => not shape.has(spot))
+  for i, middle in [usual.middle] + outside + from_centre_out(shape.inner_spots(), shape) {
     label = usual.moved_to(middle, @canvas) else continue
-    if not label.is_clear_of(taken) or (i > 0 and shape.border_meets(label.box())) { continue }
+    if not @has_room_for(label) or (i > 0 and shape.border_meets(label.box())) { continue }
     is_plain = if is_on(shape, label) {
       not @any_other(own, other => other.meets(label.box()))
     } else {
@@ -103,24 +136,32 @@ fn Layout.places_off(self, targets: [Spot], length: F64, usual: Label) -> List<L
   places
 }
 
-// How much longer a line is worth, to be rid of what's awkward about this one.
-fn Layout.awkwardness(self, label: Label, own: Size) -> F64 {
-  if not @stands_apart(label, own) { return 200.0 }
+// Only a line this short can make it plain that a label doesn't name what it's right next to.
+const short_pointer = 40.0
+
+// The line's length, plus what it would be worth adding to be rid of anything awkward. None if the
+// label could mislead.
+fn Layout.cost_of(self, label: Label, length: F64, own: Size) -> F64? {
+  if not @stands_apart(label, own) {
+    if length > short_pointer or not @has_free_middle(label, own) { return none }
+    return length + 200.0
+  }
+
+  line = try label.pointer()
   is_crossing =
-    label.pointer() is some(line) and @any_other(own, other => other.is_crossed_by(line))
-  if is_crossing { 60.0 } else { 0.0 }
+    @any_other(own, other => other.is_crossed_by(line)) or @marks.any(mark => line.meets(mark))
+  if is_crossing { length + 60.0 } else { length }
 }
 
 // Off the shape, and joined to it by as short and clear a line as there's room for.
-fn Layout.joined_to(self, shape: Shape, own: Size, usual: Label, taken: [Box]) -> Label? {
+fn Layout.joined_to(self, shape: Shape, own: Size, usual: Label) -> Label? {
   targets = @targets_on(shape, own)
   var best: Label? = none, least = F64.infinity()
   for length in pointer_lengths {
     for label in @places_off(targets, length, usual) {
       if least <= length { return best }
-      if not label.is_clear_of(taken) or shape.meets(label.box()) { continue }
-      if not @has_free_middle(label, own) { continue }
-      cost = length + @awkwardness(label, own)
+      if not @has_room_for(label) or shape.meets(label.box()) { continue }
+      cost = @cost_of(label, length, own) else continue
       if cost < least {
         best = label
         least = cost
@@ -132,50 +173,57 @@ fn Layout.joined_to(self, shape: Shape, own: Size, usual: Label, taken: [Box]) -
 }
 
 // For a shape that's deep inside another: on both, but not running over a third.
-fn Layout.on_overlap(self, shape: Shape, own: Size, usual: Label, taken: [Box]) -> Label? {
+fn Layout.on_overlap(self, shape: Shape, own: Size, usual: Label) -> Label? {
   places =
     from_centre_out(shape.inner_spots(), shape).filter_map(spot => usual.moved_to(spot, @canvas))
   try places.first_where(label => {
     is_on(shape, label)
-      and label.is_clear_of(taken)
+      and @has_room_for(label)
       and not @any_other(own, other => other.meets(label.box()) and not is_on(other, label))
   })
 }
 
-fn Layout.place(self, shape: Shape, own: Size, usual: Label, taken: [Box]) -> Label? {
-  @close_to(shape, own, usual, taken)
-    else @joined_to(shape, own, usual, taken)
-    else @on_overlap(shape, own, usual, taken)
+// None if there's no room.
+fn Layout.name(edit self, shape: Shape, own: Size, usual: Label) -> Label? {
+  label = @close_to(shape, own, usual)
+    else @joined_to(shape, own, usual)
+    else @on_overlap(shape, own, usual)
+  @keep(try label)
 }
 
 // A bed's label usually goes above it.
-pub fn Layout.bed_label(self, bed: Size, words: Str, taken: [Box]) -> Label? {
+pub fn Layout.name_bed(edit self, bed: Size, words: Str) -> Label? {
   shape = try @shapes[bed]
-  @place(shape, bed, Label.new(above(shape.box), words), taken)
+  @name(shape, bed, Label.new(above(shape.box), words))
 }
 
-// An obstacle's name usually goes in its middle if it fits, or else below it. It's left off if it
-// would cover what's `taken`, or an earlier obstacle's label.
-pub fn Layout.obstacle_labels(self, take taken: List<Box>) -> List<Label> {
-  var kept = List<Label>()
-  for i, obstacle in @field.yard.obstacles {
-    own = @field.beds.size + i
+// An obstacle's name usually goes in its middle if it fits, or else below it.
+pub fn Layout.name_obstacles(edit self) -> List<Label> {
+  var labels = List<Label>()
+  for i in 0..@field.yard.obstacles.size {
+    (own, name) = (@field.beds.size + i, @field.yard.obstacles[i].name)
     shape = @shapes[own] else continue
-    fits = shape.box.extent().y > 24.0 and fits_in(obstacle.name, shape.box.extent().x)
-    usual = Label.new(if fits { shape.box.centre() } else { below(shape.box) }, obstacle.name)
-    label = @place(shape, own, usual, taken) else continue
-    taken.push(label.box())
-    kept.push(label)
+    fits = shape.box.extent().y > 24.0 and fits_in(name, shape.box.extent().x)
+    usual = Label.new(if fits { shape.box.centre() } else { below(shape.box) }, name)
+    labels.push(@name(shape, own, usual) else continue)
   }
 
-  kept
+  labels
 }
 
-// Below a stake's marker, above it or to one side, wherever there's first room.
-pub fn Layout.stake_label(self, marker: Box, words: Str, taken: [Box]) -> Label? {
+// Below a stake's marker, above it, to one side or at a corner, wherever there's first room that's
+// no nearer to another stake.
+pub fn Layout.label_stake(edit self, marker: Box, words: Str) -> Label? {
   centred = Label.new(marker.centre(), words)
   away = marker.extent() / 2.0 + centred.half_size + 1.0
-  offsets = [vec2(0.0, away.y), vec2(0.0, -away.y), vec2(away.x, 0.0), vec2(-away.x, 0.0)]
-  places = offsets.filter_map(offset => centred.moved_to(centred.middle + offset, @canvas))
-  try places.first_where(label => label.is_clear_of(taken) and @has_free_middle(label, none))
+  sides = [(0.0, 1.0), (0.0, -1.0), (1.0, 0.0), (-1.0, 0.0)]
+  corners = [(0.6, 1.0), (0.6, -1.0), (-0.6, 1.0), (-0.6, -1.0)]
+  for (x, y) in sides[..] + corners {
+    label = centred.moved_to(centred.middle + away.times(vec2(x, y)), @canvas) else continue
+    if not @has_room_for(label) or not @has_free_middle(label, none) { continue }
+    gap = (label.middle - centred.middle).length()
+    if @marks.all(other => (label.middle - other.centre()).length() >= gap) { return @keep(label) }
+  }
+
+  none
 }

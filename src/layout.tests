@@ -147,11 +147,13 @@ fn marks(drawn: Drawn) -> List<(Spot, Spot)> {
 }
 
 // In the still picture, each label is wholly on the map, and clear of the stakes, the flags, the
-// goat, the other labels and their lines.
+// goat, the rope, the other labels and their lines.
 fn check_legible(drawn: Drawn) {
   (labels, in_the_way) = (drawn.svg.all("class", "label"), marks(drawn))
-  lines =
-    labels.filter_map(label => drawn.pointer_of(label)).flat_map(line => maps.border(line, 4.0))
+  rope = drawn.svg.all("id", "free-end").map(line => line.value("points").points())
+  lines = (labels.filter_map(label => drawn.pointer_of(label)) + rope).flat_map(
+    line => maps.border(line, 4.0)
+  )
   for label in labels {
     expect label.corners().all(corner => drawn.has(corner))
     expect not labels.any(other => label.overprints(other))
@@ -210,4 +212,17 @@ test "an obstacle waits for the beds, and a walled-off bed for the others" {
   expect named_in(shed + walled_off, :walk) == [true, true]
   named = named_in(shed + walled_off + crowd_of_beds(80), :walk)
   expect not named[0] and named[80] and not named[81]
+}
+
+const smallholding: Str = embed "../examples/smallholding.txt"
+
+test "the smallholding's pictures have all of their labels" {
+  field = Field.read(smallholding + "paddock: -20,-15 20,-15 20,15 -20,15")
+  (kind, stakes, ropes) = each((Kind.walk, 1, 0), (Kind.plan, 7, 7), (Kind.plan, 15, 15))
+  drawn = Drawn.new(field, kind, stakes)
+
+  // There are three beds, four obstacles and the scale bar.
+  expect drawn.svg.all("class", "label").size == 8 + ropes
+  check_legible(drawn)
+  check_belonging(drawn)
 }

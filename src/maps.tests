@@ -16,10 +16,10 @@ pub type Kind = walk | plan
 pub data Drawn { field: Field, svg: Svg, shapes: List<List<Spot>> }
 
 // A plan has to have at least one stake.
-pub fn Drawn.new(field: Field, kind: Kind) -> Drawn {
+pub fn Drawn.new(field: Field, kind: Kind, stakes: Int = 3) -> Drawn {
   svg = Svg.read(match kind {
     :walk => picture.draw(Survey.new(field))
-    :plan => plan_picture.draw(Plan.new(field, 3))
+    :plan => plan_picture.draw(Plan.new(field, stakes))
   })
 
   polygons = svg.children("beds")

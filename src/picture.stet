@@ -1,7 +1,7 @@
 // The SVG: a heading, the map of the field, a gauge of the rope and a key.
 import vectors { vec2 }
 import ./animation
-import ./canvas { Box, Canvas, escaped, margin, number, pair, text_at, width }
+import ./canvas { Box, Canvas, Line, escaped, margin, number, pair, text_at, width }
 import ./film { Film }
 import ./garden
 import ./geometry { Sense, Spot }
@@ -78,27 +78,27 @@ fn nearest_way(canvas: Canvas, survey: Survey) -> Text {
   "<polyline class=\"way\" points=\"{nearest.spots().map(spot => canvas.at(spot)).join(" ")}\"/>\n"
 }
 
-fn bed_labels(layout: Layout, survey: Survey) -> List<Label> {
-  var found = List<Label>()
-  for i, bed in survey.field.beds {
-    distance = if survey.ways[i] is some(way) {
-      ", {metres.show_micrometres(way.length)} m"
-    } else {
-      ""
-    }
-
-    found.push(layout.bed_label(i, bed.name + distance, []) else continue)
-  }
-
-  found
+// Labels keep clear of the stake and the flags, and of the goat and rope in the still picture.
+fn layout_for(canvas: Canvas, survey: Survey, film: Film) -> Layout {
+  last = film.frames[film.frames.size - 1]
+  rope = Line { from: canvas.pixel(last.pivot.spot()), to: canvas.pixel(last.goat) }
+  goat = Box.around([rope.to]).grown(vec2(31.0, 22.0))
+  on_stake = Box.about(canvas.pixel(survey.field.stake.at.spot()), stake_radius + 1.0)
+  flags = survey.laps.map(lap => Box.about(canvas.pixel(lap.limit.goat) + vec2(7.0, -10.0), 10.0))
+  Layout.new(survey.field, canvas, flags + [on_stake, goat], ScaleBar.new(canvas).box(), [rope])
 }
 
-fn labels(canvas: Canvas, survey: Survey) -> Text {
-  layout = Layout.new(survey.field, canvas)
-  on_beds = bed_labels(layout, survey)
-  on_stake = Box.about(canvas.pixel(survey.field.stake.at.spot()), stake_radius + 1.0)
-  taken = on_beds.map(label => label.box()) + [on_stake, ScaleBar.new(canvas).label.box()]
-  (layout.obstacle_labels(taken) + on_beds).map(label => label.svg()).join("")
+// The nearest bed has first choice, and walled-off ones have last.
+fn labels(canvas: Canvas, survey: Survey, film: Film) -> Text {
+  (field, ways) = (survey.field, survey.ways)
+  var layout = layout_for(canvas, survey, film)
+  var found = List<Label>()
+  for i in List.filled_by(ways.size, i => i).sorted_by(i => ways[i]?.length else Int.max_value()) {
+    distance = if ways[i] is some(way) { ", {metres.show_micrometres(way.length)} m" } else { "" }
+    found.push(layout.name_bed(i, field.beds[i].name + distance) else continue)
+  }
+
+  (layout.name_obstacles() + found).map(label => label.svg()).join("")
 }
 
 fn flag(pixel: Spot, sense: Sense) -> Text {
@@ -121,6 +121,11 @@ pub fn ScaleBar.new(canvas: Canvas) -> ScaleBar {
   pixels = length * canvas.scale
   words = "{(length / 1000.0).to_fixed(6).without_trailing_zeros()} m"
   ScaleBar { left, pixels, label: Label.new(left + vec2(pixels / 2.0, -6.0), words) }
+}
+
+// Round the bar and its label.
+pub fn ScaleBar.box(self) -> Box {
+  Box.around([@left, @left + vec2(@pixels, 6.0), @label.box().low, @label.box().high])
 }
 
 pub fn ScaleBar.svg(self, colour: Str) -> Text {
@@ -158,7 +163,7 @@ pub fn draw(survey: Survey, seconds: F64? = none) -> Text {
     <rect {map} fill="#6aa84f"/>
     {grazed_grass(canvas, film)}<rect {map} fill="url(#tufts)"/>
     {beds(canvas, survey)}
-    {obstacles(canvas, survey.field.yard)}{nearest_way(canvas, survey)}{labels(canvas, survey)}
+    {obstacles(canvas, survey.field.yard)}{nearest_way(canvas, survey)}{labels(canvas, survey, film)}
     {flags}{ScaleBar.new(canvas).svg("#fffaf0")}{stake(canvas, survey)}</g>
     {animation.rope_and_goat(canvas, film, survey.field)}{key(height - 18.0)}</svg>
 

@@ -108,23 +108,18 @@ fn Sheet.marker(self, pixel: Spot, index: Size) -> Text {
 
 fn Sheet.stake_pixel(self, place: Place) -> Spot { @canvas.pixel(place.stake.at.spot()) }
 
+// The beds have first choice of room, then the ropes, and then the obstacles.
 fn Sheet.labels_and_stakes(self) -> Text {
   (field, places) = (@plan.field, @plan.places)
-  var taken = places.map(place => Box.about(@stake_pixel(place), marker_radius))
-  layout = Layout.new(field, @canvas)
-  on_beds = List
-    .filled_by(field.beds.size, i => layout.bed_label(i, field.beds[i].name, taken))
-    .filter_map(label => label)
-  taken.append(on_beds.map(label => label.box()) + [ScaleBar.new(@canvas).label.box()])
-
-  var ropes = List<Label?>()
+  markers = places.map(place => Box.about(@stake_pixel(place), marker_radius))
+  var layout = Layout.new(field, @canvas, markers, ScaleBar.new(@canvas).box())
+  var on_beds = List<Label>(), ropes = List<Label?>()
+  for i, bed in field.beds { on_beds.push(layout.name_bed(i, bed.name) else continue) }
   for i, place in places {
-    rope = layout.stake_label(taken[i], "{metres.show(place.rope)} m", taken)
-    if rope is some(label) { taken.push(label.box()) }
-    ropes.push(rope)
+    ropes.push(layout.label_stake(markers[i], "{metres.show(place.rope)} m"))
   }
 
-  names = (layout.obstacle_labels(taken) + on_beds).map(label => label.svg())
+  names = (layout.name_obstacles() + on_beds).map(label => label.svg())
   stakes = @in_turn(i => @marker(@stake_pixel(places[i]), i) + (ropes[i]?.svg() else ""))
   (names + stakes).join("")
 }

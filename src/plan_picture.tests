@@ -138,6 +138,17 @@ test "no label covers a stake or another label" (seed: u32) {
   }
 }
 
+test "a rope's length is no nearer to another stake than to its own" (seed: u32) {
+  shown = Shown.new(World.with_paddock(seed).0.field, 20) else return
+  markers = shown.markers()
+  for i, stake in shown.svg.all("class", "stake")[..markers.size] {
+    label = shown.svg.all("class", "label").first_where(label => label.parent == stake.parent)
+      else continue
+    gaps = markers.map(marker => (label.middle() - marker).length())
+    expect gaps.all(gap => gap > gaps[i] - 1.5)
+  }
+}
+
 test "a bed's name is above it, unless a stake is there" {
   (south, is_above) = each((9, true), (1, false))
   field = "stake: 0,0\nrope: 1\nbed Roses: -9,-30 9,-30 9,0.2 -9,0.2\n"

@@ -36,13 +36,13 @@ pub fn Shape.new(canvas: Canvas, outline: Outline) -> Shape? {
 pub fn Shape.has(self, spot: Spot) -> Bool { @box.has(spot) and encloses(@sides, spot) }
 
 pub fn Shape.border_meets(self, box: Box) -> Bool {
-  @box.overlaps(box) and @shown.any(side => side.within(box) is not none)
+  @box.overlaps(box) and @shown.any(side => side.meets(box))
 }
 
 pub fn Shape.meets(self, box: Box) -> Bool { @border_meets(box) or @has(box.centre()) }
 
 pub fn Shape.is_crossed_by(self, line: Line) -> Bool {
-  line.within(@box) is not none and @shown.any(side => side.crosses(line))
+  line.meets(@box) and @shown.any(side => side.crosses(line))
 }
 
 // The middle of a side, and more spots along it if it's long.
