@@ -184,6 +184,39 @@ test "a plan is chosen and drawn on its round ropes" with scenarios {
   })
 }
 
+test "a round rope is the step below a bed that's a millimetre past a knot" with scenarios {
+  field = "stake: 0,0\nrope: 3\nbed Roses: 4.001,-1 6,-1 6,1 4.001,1\n"
+  expected = """
+    The goat is on 3 m of rope, staked at 0,0. It grazes about 28.274 m².
+
+    Going anticlockwise, it walks right round the stake, and the rope catches on nothing.
+    Going clockwise, it walks right round the stake, and the rope catches on nothing.
+
+    Roses: out of reach, 4 m from the stake by the shortest way.
+    The garden is safe. A rope of 3.5 m spares every bed.
+
+    """
+  with_tool(() => {
+    expect run_command("- -o goat.svg --step 0.5", input: field)
+      == CommandResult { stdout: expected }
+  })
+}
+
+test "so is a planned rope" with scenarios {
+  field = "stake: 0,0\nrope: 20\npaddock: 0,0 3,0 3,6 0,6\nbed Beans: 3.002,-1 5,-1 5,7 3.002,7\n"
+  expected = """
+    Stake 1: 0,2 on 2.5 m of rope grazes 8 m² of fresh grass.
+    Stake 2: 0,4 on 2.5 m of rope grazes 4 m² of fresh grass.
+    No fresh grass is left in safe reach.
+    The plan grazes 12 of the paddock's 18 m².
+
+    """
+  with_tool(() => {
+    expect run_command("- -o goat.svg --plan 3 --step 0.5", input: field)
+      == CommandResult { stdout: expected }
+  })
+}
+
 test "a step of a centimetre changes nothing" with scenarios {
   with_tool(() => {
     for command in ["-", "- --plan 9"] {
