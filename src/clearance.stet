@@ -5,7 +5,7 @@ import ./field { Field }
 import ./garden { Advice, last_stretch, reaches, straight_distance }
 import ./metres { Step }
 import ./routes { is_joined, is_route, route_length, span_length }
-import ./survey { spares_the_beds }
+import ./survey { has_5_mm_to_spare, spares_the_beds }
 import ./yard { Anchor, Yard }
 
 // For each of the yard's corners, the micrometres to the nearest bed, or none if there's no way.
@@ -125,13 +125,14 @@ proof fn shorter_rope_is_safe(
   require clearance.is_for(field), beats_stretches(distance, field.stake, field)
   require beats_corners(distance, field.stake, clearance.distances, field.yard)
   require every bed in field.beds { not bed.outline.surrounds(field.stake.at) }
-  claim is_at_most(distance, millimetres * 1000) or spares_the_beds(millimetres, field)
+  claim is_at_most(distance, (millimetres + 5) * 1000 - 1)
+    or (spares_the_beds(millimetres, field) and has_5_mm_to_spare(millimetres, field))
 
   prove every route: List<Anchor> {
     if is_route(route, field.yard, field.stake) {
       every bed in field.beds {
-        if reaches(millimetres * 1000, route, bed.outline, field) {
-          is_at_most(distance, millimetres * 1000)
+        if reaches((millimetres + 5) * 1000 - 1, route, bed.outline, field) {
+          is_at_most(distance, (millimetres + 5) * 1000 - 1)
         }
       }
     }
@@ -147,6 +148,7 @@ pub fn Clearance.advice(self, stake: Anchor, field: Field, step: Step) -> Advice
   claim every rope: Int {
     if result is :any_rope or (result is :rope(suggested) and rope <= suggested) {
       spares_the_beds(rope, Field { ..field, stake })
+        and has_5_mm_to_spare(rope, Field { ..field, stake })
     }
   }
 
@@ -154,7 +156,10 @@ pub fn Clearance.advice(self, stake: Anchor, field: Field, step: Step) -> Advice
   round_corners = by_corners(stake, none, @distances, field.yard)
   shortest = by_stretches(stake, round_corners, field)
   prove every rope: Int {
-    if not is_at_most(shortest, rope * 1000) { spares_the_beds(rope, Field { ..field, stake }) }
+    if not is_at_most(shortest, (rope + 5) * 1000 - 1) {
+      spares_the_beds(rope, Field { ..field, stake })
+        and has_5_mm_to_spare(rope, Field { ..field, stake })
+    }
   } by {
     shorter_rope_is_safe(rope, shortest, self, Field { ..field, stake })
   }

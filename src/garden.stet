@@ -250,8 +250,8 @@ pub fn advice(to_beds: [Way?], step: Step = centimetre) -> Advice {
     any way in to_beds { is_nearer(way, step + 5) }
   }
 
-  // In centimetres, it leaves 5 mm to spare.
-  claim if step == centimetre and result is :rope(millimetres) {
+  // Whatever the step, it leaves 5 mm to spare.
+  claim if result is :rope(millimetres) {
     every way in to_beds { not is_nearer(way, millimetres + 5) }
   }
 

@@ -169,6 +169,6 @@ test "the suggested rope and the verdict hold for the true circles" (seed: u32, 
   // Polygons never make the way longer, and make it only a little shorter.
   expect nearest - 20.0 < F64(way.length) / 1000.0 <= nearest + 1e-6
   expect advice(to_beds) is :rope(millimetres) and F64(millimetres + 5) <= nearest + 1e-6
-  if advice(to_beds, step) is :rope(round) { expect F64(round) < nearest }
+  if advice(to_beds, step) is :rope(round) { expect F64(round + 5) <= nearest + 1e-6 }
   expect not is_safe(to_beds, nearest.ceil().to_int(1, 99_000) else panic("a grove is small"))
 }

@@ -6,19 +6,20 @@ import ./field { Field }
 import ./geometry { Point }
 import ./metres { Length, Step, centimetre }
 import ./paddock { Paddock, Square, is_accepted }
-import ./survey { spares_the_beds }
+import ./survey { has_5_mm_to_spare, spares_the_beds }
 import ./yard { Anchor, Yard }
 
 // `fresh` is the squares that the goat grazes from here, and from no earlier stake.
 pub data Place { stake: Anchor, rope: Length, fresh: List<Square> }
 
-// On their own, the stake is accepted and the garden is safe. The rope is no longer than the
-// field's, and if it's shorter, it's a whole number of steps.
+// On their own, the stake is accepted and the garden is safe, with 5 mm to spare. The rope is no
+// longer than the field's, and if it's shorter, it's a whole number of steps.
 spec fn is_allowed(stake: Anchor, rope: Int, field: Field, step: Step) -> Bool {
   is_accepted(stake, field)
     and rope <= field.rope
     and (rope == field.rope or rope % step == 0)
     and spares_the_beds(rope, Field { ..field, stake })
+    and has_5_mm_to_spare(rope, Field { ..field, stake })
 }
 
 spec fn shares_no_grass(a: Place, b: Place) -> Bool {

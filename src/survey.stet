@@ -33,6 +33,15 @@ pub spec fn spares_the_beds(millimetres: Int, field: Field) -> Bool {
   }
 }
 
+// Whether every way to every bed is at least 5 mm longer than the rope.
+pub spec fn has_5_mm_to_spare(millimetres: Int, field: Field) -> Bool {
+  every bed in field.beds {
+    every route: List<Anchor> {
+      not reaches((millimetres + 5) * 1000 - 1, route, bed.outline, field)
+    }
+  }
+}
+
 pub fn Survey.is_safe(self) -> Bool {
   claim result == spares_the_beds(@field.rope, @field)
 
@@ -49,9 +58,7 @@ pub fn Survey.advice(self) -> Advice {
     :move_the_stake => not spares_the_beds(@step + 5, @field)
   }
 
-  claim if @step == centimetre and result is :rope(millimetres) {
-    spares_the_beds(millimetres + 4, @field)
-  }
+  claim if result is :rope(millimetres) { has_5_mm_to_spare(millimetres, @field) }
 
   garden.advice(@ways, @step)
 }
