@@ -1,8 +1,7 @@
 # Notes
 
 ## Open questions
-- **Is it right to round down where the nearest step would reach a bed?** `--step` is asked for the nearest whole number of steps, but with a bed at 9.91 m and a step of 0.5 that's 10 m, and the goat eats the bed. Rules 4 and 7 come first, so there the advice is the step below, 9.5 m.
-- **Should a round rope keep 5 mm to spare?** It doesn't, since the nearest step is asked for. With a bed at 5.001 m and a step of 0.5, the advice is 5 m. The alternative is always to round down, which gives 4.5 m, and differs only where a bed is under 5 mm beyond a step.
+None.
 
 ## Rules that must always hold
 1. The rope never passes through an obstacle, or between two that touch, except that it may slip where a post touches something at no whole millimetre. An overlap of 2 mm closes that gap.
@@ -18,6 +17,7 @@
 11. With `--step 0.01`, every report and picture is the same as without `--step`.
 12. Some of every bed that's near the grazed ground is on the map.
 13. Every label can be read, and belongs plainly to the shape that it names.
+14. A suggested or planned rope keeps 5 mm to spare, at every step.
 
 ## Other rules
 - The goat is a point at the rope's end, and fits through any gap that's wider than nothing.
@@ -31,7 +31,7 @@
 - A stake is refused inside an obstacle, going by a post's true circle, and at a point where obstacles meet with open ground on two sides.
 - A bed that the goat can just touch is in reach, even one that's drawn inside a building and shares its wall.
 - Without `--step`, the suggested rope is the most whole centimetres that leave 5 mm to spare, and may be longer than the present one. If that's under a centimetre, the advice is to move the stake. If no bed can be reached, any rope will do.
-- With `--step`, that rope goes to the nearest whole number of steps, or the shorter of two that are equally near. It goes up only if the verdict on the longer rope would be safe. If it comes to no rope, the advice is to move the stake. Advice that names no length stays as it is.
+- With `--step`, that rope is rounded down to a whole number of steps, and never up. If it comes to no rope, the advice is to move the stake. Advice that names no length stays as it is.
 - Distances are printed to the nearest centimetre, and the verdict goes by the unrounded ones. So a bed at "5 m" may be out of reach of a 5 m rope.
 - The area includes any beds that are eaten, and is given to five figures.
 - The map also takes in any corner of a shape, and any end of a shortest way, that's near by README.md's rule. A far shape is drawn if it happens to fall on the map.

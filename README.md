@@ -44,7 +44,7 @@ A label is on or beside its own shape, or is joined to it by a thin line. No lab
 
 If your tether is knotted every half metre, add `--step 0.5`, and the 9.61 m above becomes 9.5 m. A step is a whole number of centimetres, from 0.01 to 100 m.
 
-The suggestion goes to the nearest whole number of steps, or the shorter of two that are equally near. **It's never rounded up to a rope that reaches a bed**, so with a bed at 9.91 m it's 9.5 m, and not 10 m. If that leaves no rope, the advice is to move the stake. The field's own rope, `--rope` and the distances to the beds aren't rounded.
+The usual suggestion is **always rounded down** to a whole number of steps, so it keeps its 5 mm to spare. With a bed at 4.001 m it's 3.5 m, and at 4.006 m it's 4 m. If that leaves no rope, the advice is to move the stake. The field's own rope, `--rope` and the distances to the beds aren't rounded.
 
 ## Describing a field
 

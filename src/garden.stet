@@ -202,31 +202,13 @@ pub fn is_safe(to_beds: [Way?], rope: Length) -> Bool {
 // `rope` holds millimetres.
 pub type Advice = rope(Int) | any_rope | move_the_stake
 
-// The nearest whole number of steps to `rope` that falls short of a bed `shortest` micrometres
-// away. Of two that are equally near, it's the shorter. It may be 0.
-fn round_to_step(rope: Size, step: Step, shortest: Size) -> Int {
-  require rope * 1000 < shortest
-  claim result % step == 0 and 0 <= result * 1000 < shortest
-  claim every other: Int {
-    if other % step == 0 and other * 1000 < shortest {
-      ((result - rope).abs(), result) <= ((other - rope).abs(), other)
-    }
-  }
-
-  below = rope - rope % step
-  above = below + step
-  if above - rope < rope - below and above * 1000 < shortest { above } else { below }
-}
-
 // Finds the most whole centimetres that leave at least 5 mm to spare, which is far more than the
-// rounding in a way's length, and suggests that in whole steps. `shortest` is the micrometres to
+// rounding in a way's length, and rounds that down to whole steps. `shortest` is the micrometres to
 // the nearest bed.
 pub fn advice_at(shortest: Size?, step: Step) -> Advice {
   length = shortest else return :any_rope
-  centimetres = (length - 5000) / 10_000
-  if centimetres <= 0 { return :move_the_stake }
-  rope = round_to_step(centimetres * 10, step, length)
-  if rope > 0 { :rope(rope) } else { :move_the_stake }
+  stepless = (length - 5000) / 10_000 * 10
+  if stepless < step { :move_the_stake } else { :rope(stepless - stepless % step) }
 }
 
 spec fn is_nearer(way: Way?, millimetres: Int) -> Bool {
@@ -245,7 +227,7 @@ pub fn advice(to_beds: [Way?], step: Step = centimetre) -> Advice {
   }
 
   claim (result is :any_rope) == every way in to_beds { way is none }
-  claim if to_beds.any(way => is_nearer(way, 15)) { result is :move_the_stake }
+  claim if to_beds.any(way => is_nearer(way, step + 5)) { result is :move_the_stake }
   claim if result is :move_the_stake {
     any way in to_beds { is_nearer(way, step + 5) }
   }

@@ -60,30 +60,30 @@ fn advice_in_steps(distance: Str, step: Step) -> Advice {
   advice(ways(Field.read("stake: 0,0\nrope: 1\nbed: {distance},0 999,-1 999,1")), step)
 }
 
-test "the advice is the nearest whole number of steps, and the shorter of two" {
+test "the advice is rounded down to a whole number of steps" {
   expect advice_in_steps("9.62", 500) == :rope(9500)
   expect advice_in_steps("4.26", 500) == :rope(4000)
   expect advice_in_steps("5.004", 20) == :rope(4980)
   expect advice_in_steps("240", 100_000) == :rope(200_000)
 }
 
-test "a rope is rounded up only if it still spares the beds" {
-  expect advice_in_steps(each("4.8", "4.999", "5"), 500) == :rope(4500)
-  expect advice_in_steps(each("5.001", "5.004", "5.005"), 500) == :rope(5000)
-  expect advice_in_steps("1.001", 1000) == :rope(1000)
+test "a rope is never rounded up, even if it would fall short of the beds" {
+  expect advice_in_steps(each("4.8", "4.999", "5", "5.001", "5.004"), 500) == :rope(4500)
+  expect advice_in_steps(each("5.005", "5.006"), 500) == :rope(5000)
+  expect advice_in_steps("4.006", 500) == :rope(4000)
 }
 
 test "the stake has to move if a single step is too long, or if it had to anyway" {
-  expect advice_in_steps(each("0.3", "0.8", "1"), 1000) == :move_the_stake
+  expect advice_in_steps(each("0.3", "0.8", "1", "1.001"), 1000) == :move_the_stake
   expect advice_in_steps("0.014", each(10, 1000)) == :move_the_stake
 }
 
-// Goes along the tether knot by knot, until one would reach the bed.
+// Goes along the tether knot by knot, until one is past the stepless suggestion.
 fn model_advice(shortest: Size, step: Step) -> Advice {
   :rope(usual) = advice_at(shortest, centimetre) else return :move_the_stake
   var best = 0, knot: Int = step
-  while knot * 1000 < shortest {
-    if (knot - usual).abs() < (best - usual).abs() { best = knot }
+  while knot <= usual {
+    best = knot
     knot += step
   }
 

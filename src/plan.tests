@@ -27,8 +27,14 @@ test "a place is left out if a step is too long there, though the field's rope w
   expect Plan.new(field, 9, 4000).places.is_empty()
 }
 
-test "a planned rope is rounded up only if that's safe, and never past the field's" {
-  (bed, rope, planned) = each(("5", "9", 4500), ("5.001", "9", 5000), ("5.001", "4.995", 4995))
+test "a planned rope is rounded down, and is never longer than the field's" {
+  (bed, rope, planned) = each(
+    ("5", "9", 4500),
+    ("5.001", "9", 4500),
+    ("5.001", "4.995", 4500),
+    ("5.005", "9", 5000),
+    ("5.005", "4.995", 4995),
+  )
   paddock = "paddock: -0.9,-0.9 0.9,-0.9 0.9,0.9 -0.9,0.9"
   field = Field.read("stake: 0,0\nrope: {rope}\nbed: {bed},0 9,-1 9,1\n{paddock}")
   expect Plan.new(field, 1, 500).places.map(place => place.rope) == [planned]
