@@ -1,4 +1,6 @@
 import ./maps { Drawn, Kind }
+import ./plan { Plan }
+import ./plan_picture
 import ./viewer { deepest }
 
 test "a long bed just beyond the grazed ground is on the map, with the end of the dotted way" {
@@ -58,4 +60,11 @@ test "the dotted way's end is on the map, even if another part of its bed is nea
     """)
   drawn = Drawn.new(field, :walk)
   expect drawn.end_of_way() is some(end) and drawn.has(end, inset: 20.0)
+}
+
+test "a plan of no stakes shows a long bed that's near its paddock" {
+  field =
+    Field.read("stake: 0,0\nrope: 0.5\npaddock: 0,0 4,0 0,4\nbed Beans: -99,6 99,6 99,7 -99,7")
+  plan = Plan.new(field, 2)
+  expect plan.places.is_empty() and plan_picture.draw(plan).contains(">Beans<")
 }

@@ -214,6 +214,16 @@ test "an obstacle waits for the beds, and a walled-off bed for the others" {
   expect not named[0] and named[80] and not named[81]
 }
 
+test "a post in a bed that fills the map has its name on it, and the bed's is elsewhere" {
+  meadow = "bed Meadow: -99,-99 99,-99 99,99 -99,99\n"
+  expect named_in(meadow + "post Oak: 2,2 radius 0.3", :walk) == [true, true]
+}
+
+test "a name that's wider than the map is left off" {
+  (letters, fits) = each((90, true), (120, false))
+  expect named_in("bed {"n".repeat(letters)}: 6,0 7,0 7,1", each(Kind.all)) == [fits]
+}
+
 const smallholding: Str = embed "../examples/smallholding.txt"
 
 test "the smallholding's pictures have all of their labels" {

@@ -23,6 +23,15 @@ FIELD
 grep -q 'tires of winding' report
 grep -q 'The garden is safe.' report
 
+# An allotment of 2,500 beds has far more names than room. The nearest bed's is there.
+awk 'BEGIN {
+  print "stake: 0.2,0.2\nrope: 20"
+  for (x = -49; x < 50; x += 2) for (y = -49; y < 50; y += 2)
+    print "bed: " x "," y " " x + 0.5 "," y " " x + 0.5 "," y + 0.5 " " x "," y + 0.5
+}' > allotment.txt
+timeout 20 "$PROGRAM" allotment.txt -o allotment.svg > report
+grep -q '>bed 1225, 0.99 m<' allotment.svg
+
 # Seven stakes for the smallholding have to take under ten seconds.
 timeout 10 "$PROGRAM" - --plan 7 -o plan.svg > report <<FIELD
 stake: 0,0
