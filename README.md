@@ -96,10 +96,10 @@ A *span* is a straight piece of rope from the stake or a corner to another corne
 - Each bed's distance is the length of the shortest way to it. A bed is walled off just when there's no way.
 - The garden counts as safe just when the rope is shorter than every way to every bed.
 - The suggested rope is shorter than every way to every bed. The advice is that any rope will do only if none reaches a bed.
-- Without `--step`, the suggested rope has more than 4 mm to spare, and adding 15 mm to it would reach a bed. The advice is to move the stake only if a bed is within 15 mm.
-- With `--step`, the suggested rope is a whole number of steps, and **may have next to nothing to spare**. Adding one step plus 5 mm to it would reach a bed. The advice is to move the stake only if a bed is within one step plus 5 mm.
+- At every step, the suggested rope is at least 5 mm shorter than every way to every bed.
+- The suggested rope is a whole number of steps, which are centimetres without `--step`. Adding one step plus 5 mm to it would reach a bed. The advice is to move the stake only if a bed is within one step plus 5 mm.
 - No corner of a post's polygon is outside its circle.
-- Each planned rope is no longer than the field's, and is shorter than every way from its stake to every bed. With `--step`, it's the field's rope or a whole number of steps.
+- Each planned rope is no longer than the field's, and is at least 5 mm shorter than every way from its stake to every bed. With `--step`, it's the field's rope or a whole number of steps.
 - Each planned stake passes the same check of where it may stand as the field's own, and no two count the same square of grass.
 
 The proofs rely on these parts, which are only tested. A mistake in one could still give a wrong verdict or plan.
@@ -117,7 +117,8 @@ The proofs rely on these parts, which are only tested. A mistake in one could st
 - The area, to one part in 100,000, with posts as polygons and each wound span rounded up to a micrometre.
 - That the SVG shades just the grass within reach, and that the shading spreads behind the rope. The tests read the SVG back and play it.
 - That the report says what was found, and that the picture agrees with it: the badge, the stained beds, the dotted way, the flags, the scale bar, the gauge and the goat.
-- That a round suggestion is the nearest safe one to the usual suggestion. Also that `--step 0.01` changes nothing, and that outside a plan a step changes only the advice.
+- That `--step 0.01` changes nothing, and that outside a plan a step changes only the advice.
 - That a plan chooses the best place each time, on the full rope that it's allowed, that it counts just the grass in reach, that it stops early only when it runs out of grass, and that asking for more stakes never changes the earlier ones.
 - That a plan's picture shows its stakes in order, each with just the ground that it reaches.
-- That an obstacle's label covers no stake or other label. That goes by a guess at the letters' widths, since the viewer chooses the font.
+- That the nearest part of each near bed and obstacle is on the map.
+- That each label is wholly on the map, is on, beside or joined to its own shape, and covers no stake or other label, and which labels a crowded map keeps. That goes by a guess at the letters' widths, since the viewer chooses the font.

@@ -239,6 +239,4 @@ pub fn text_at(pixel: Spot, class: Str, words: Str) -> Text {
 }
 
 // A guess, since the viewer chooses the font.
-pub fn text_width(words: Str) -> F64 { 8.0 * F64(words.char_count()) }
-
-pub fn fits_in(words: Str, pixels: F64) -> Bool { text_width(words) + 8.0 < pixels }
+pub fn fits_in(words: Str, pixels: F64) -> Bool { 8.0 * F64(words.char_count()) + 8.0 < pixels }

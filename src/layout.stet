@@ -13,8 +13,7 @@ pub type Layout {
   shapes: List<Shape?>,  // Each bed, and then each obstacle. One that's off the map is none.
   marks: List<Box>,      // What no label may cover, though a line may pass under it.
   taken: List<Box>,      // The labels so far.
-  // Those that join labels to shapes, and any others that would strike through one.
-  lines: List<Line>,
+  lines: List<Line>,     // Their lines, and any others that would strike through a label.
 }
 
 pub fn Layout.new(
