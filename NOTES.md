@@ -7,17 +7,15 @@ None.
 1. The rope never passes through an obstacle, or between two that touch, except that it may slip where a post touches something at no whole millimetre. An overlap of 2 mm closes that gap.
 2. The rope is never stretched beyond its length.
 3. Corners are released in exactly the reverse of the order they were caught.
-4. The suggested length is shorter than the shortest way around obstacles to any bed.
-5. The garden is called safe only if the goat can't touch a bed.
-6. The shaded grass is all that the goat can reach, and no more.
-7. Any planned stake and rope, tried on their own in the same field, are accepted and leave the garden safe.
-8. A plan counts no grass twice, and none that the goat can't reach.
-9. Asking for more stakes never changes the earlier ones.
-10. With `--step`, every suggested rope is a whole number of steps, and so is every planned rope that isn't the field's own.
-11. With `--step 0.01`, every report and picture is the same as without `--step`.
-12. Some of every bed that's near the grazed ground is on the map.
-13. Every label can be read, and belongs plainly to the shape that it names.
-14. A suggested or planned rope keeps 5 mm to spare, at every step.
+4. A suggested or planned rope is at least 5 mm shorter than the shortest way around obstacles to any bed, whatever the step.
+5. Every suggested rope is a whole number of steps, and so is every planned rope that isn't the field's own.
+6. The garden is called safe only if the goat can't touch a bed.
+7. The shaded grass is all that the goat can reach, and no more.
+8. Any planned stake and rope, tried on their own in the same field, are accepted and leave the garden safe.
+9. A plan counts no grass twice, and none that the goat can't reach.
+10. Asking for more stakes never changes the earlier ones.
+11. Some of every bed that's near the grazed ground is on the map.
+12. Every label can be read, and belongs plainly to the shape that it names.
 
 ## Other rules
 - The goat is a point at the rope's end, and fits through any gap that's wider than nothing.
@@ -30,8 +28,7 @@ None.
 - A name on the stake, the rope or the paddock is ignored, so `rope feet: 30` is still 30 metres. A name can't have `#` or `:` in it.
 - A stake is refused inside an obstacle, going by a post's true circle, and at a point where obstacles meet with open ground on two sides.
 - A bed that the goat can just touch is in reach, even one that's drawn inside a building and shares its wall.
-- Without `--step`, the suggested rope is the most whole centimetres that leave 5 mm to spare, and may be longer than the present one. If that's under a centimetre, the advice is to move the stake. If no bed can be reached, any rope will do.
-- With `--step`, that rope is rounded down to a whole number of steps, and never up. If it comes to no rope, the advice is to move the stake. Advice that names no length stays as it is.
+- The suggested rope is the most whole steps that leave 5 mm to spare, and may be longer than the present one. Without `--step`, a step is a centimetre. If even one is too long, the advice is to move the stake. If no bed can be reached, any rope will do.
 - Distances are printed to the nearest centimetre, and the verdict goes by the unrounded ones. So a bed at "5 m" may be out of reach of a 5 m rope.
 - The area includes any beds that are eaten, and is given to five figures.
 - The map also takes in any corner of a shape, and any end of a shortest way, that's near by README.md's rule. A far shape is drawn if it happens to fall on the map.
