@@ -1,5 +1,5 @@
 // These tests run the real main on a simulated machine.
-import server/scenarios { CommandResult, read_file, run_command }
+import server/scenarios { CommandResult, read_file, run_command, write_file }
 
 const barn = """
   stake: 2,0
@@ -10,6 +10,12 @@ const barn = """
 
 fn with_tool(scene: fn()) {
   scenarios.run(main, autostart: false, files: [("barn.txt", barn)], scene)
+}
+
+// Reads the field from a file, and saves its picture as goat.svg.
+fn run_on(field: Str, options: Str = "") -> CommandResult {
+  write_file("field.txt", field)
+  run_command("field.txt -o goat.svg {options}")
 }
 
 test "reads a file or standard input" with scenarios {
@@ -37,9 +43,11 @@ test "the user can choose how long the animation lasts" with scenarios {
 
 test "the picture never replaces the field" with scenarios {
   with_tool(() => {
-    expect run_command("barn.txt -o ./barn.txt")
-      == CommandResult { exit_code: 2, stderr: "goat: --out is the field's own file\n" }
-    expect read_file("barn.txt") == barn
+    for out in ["barn.txt", "./barn.txt"] {
+      expect run_command("barn.txt -o {out}")
+        == CommandResult { exit_code: 2, stderr: "goat: --out is the field's own file\n" }
+      expect read_file("barn.txt") == barn
+    }
   })
 }
 
@@ -49,6 +57,102 @@ test "the suggested rope makes the garden safe" with scenarios {
       .ends_with("is not safe. A rope of 8.99 m spares every bed.\n")
     expect run_command("barn.txt --rope 8.99").stderr.contains("The garden is safe.")
     expect run_command("barn.txt --corners").stderr.contains("release Barn at 6,0")
+  })
+}
+
+test "--corners lists each catch and release, and a bed at the rope's end is in reach"
+    with scenarios {
+  expected = """
+    The goat is on 9 m of rope, staked at 2,0. It grazes about 193.21 m².
+
+    Going anticlockwise, it reaches its limit at 5,4.
+      The rope is caught on Barn (6,0 6,4).
+        catch   Barn at 6,0, with 5 m free
+        catch   Barn at 6,4, with 1 m free
+        release Barn at 6,4, with 5 m free
+        release Barn at 6,0, with 9 m free
+    Going clockwise, it reaches its limit at 3,4.
+      The rope is caught on Barn (0,0 0,4).
+        catch   Barn at 0,0, with 7 m free
+        catch   Barn at 0,4, with 3 m free
+        release Barn at 0,4, with 7 m free
+        release Barn at 0,0, with 9 m free
+
+    Roses: IN REACH, 9 m from the stake by the shortest way.
+    The garden is not safe. A rope of 8.99 m spares every bed.
+
+    """
+  with_tool(() => {
+    expect run_on(barn.replace("rope: 7", "rope: 9"), "--corners")
+      == CommandResult { stdout: expected }
+  })
+}
+
+const laps_in_the_open = """
+  Going anticlockwise, it walks right round the stake, and the rope catches on nothing.
+  Going clockwise, it walks right round the stake, and the rope catches on nothing.
+  """
+
+test "a bed in a building is in reach if it's against the wall" with scenarios {
+  field = """
+    stake: 0,0
+    rope: 3
+    building Greenhouse: 3,-2 7,-2 7,2 3,2
+    bed Tomatoes: 3,-1 4,-1 4,1 3,1
+    bed Seedlings: 5,-1 6,-1 6,1 5,1
+    """
+  expected = """
+    The goat is on 3 m of rope, staked at 0,0. It grazes about 28.274 m².
+
+    {laps_in_the_open}
+
+    Tomatoes: IN REACH, 3 m from the stake by the shortest way.
+    Seedlings: walled off.
+    The garden is not safe. A rope of 2.99 m spares every bed.
+
+    """
+  with_tool(() => { expect run_on(field) == CommandResult { stdout: expected } })
+}
+
+test "a stake in a bed has to move, and one in a building is refused" with scenarios {
+  expected = """
+    The goat is on 2 m of rope, staked at 1,1. It grazes about 12.566 m².
+
+    {laps_in_the_open}
+
+    Clover: IN REACH, 0 m from the stake by the shortest way.
+    The garden is not safe. Move the stake: there's no room for a rope between it and a bed.
+
+    """
+  with_tool(() => {
+    expect run_on("stake: 1,1\nrope: 2\nbed Clover: 0,0 4,0 4,4 0,4\n")
+      == CommandResult { stdout: expected }
+    refused = run_on("rope: 5\nstake: 1,1\nbuilding Barn: 0,0 6,0 6,4 0,4\n")
+    expect refused.exit_code == 1 and refused.stdout == "" and refused.stderr.contains("inside")
+  })
+}
+
+test "a rope is in metres whatever its name, and the verdict goes by unrounded distances"
+    with scenarios {
+  lines = [
+    "# Lengths are metres, whatever the name says.",
+    "",
+    "stake: 0,0",
+    "rope feet: 5  # to the mouth",
+    "bed: 5.004,-1 6,-1 6,1 5.004,1",
+  ]
+
+  expected = """
+    The goat is on 5 m of rope, staked at 0,0. It grazes about 78.540 m².
+
+    {laps_in_the_open}
+
+    bed 1: out of reach, 5 m from the stake by the shortest way.
+    The garden is safe. A rope of 4.99 m spares every bed.
+
+    """
+  with_tool(() => {
+    expect run_on(lines.join("\r\n") + "\r\n") == CommandResult { stdout: expected }
   })
 }
 
@@ -65,16 +169,13 @@ test "a paddock stops neither the rope nor the goat" with scenarios {
   expected = """
     The goat is on 5 m of rope, staked at 0,0. It grazes about 78.540 m².
 
-    Going anticlockwise, it walks right round the stake, and the rope catches on nothing.
-    Going clockwise, it walks right round the stake, and the rope catches on nothing.
+    {laps_in_the_open}
 
     Roses: IN REACH, 4 m from the stake by the shortest way.
     The garden is not safe. A rope of 3.99 m spares every bed.
 
     """
-  with_tool(() => {
-    expect run_command("- -o goat.svg", input: field) == CommandResult { stdout: expected }
-  })
+  with_tool(() => { expect run_on(field) == CommandResult { stdout: expected } })
 }
 
 const home = """
@@ -131,6 +232,28 @@ test "a plan needs a small enough paddock, a whole number and no --corners" with
 
 const smallholding: Str = embed "../examples/smallholding.txt"
 
+const plan_in_readme: Str = embed "../examples/plan.svg"
+
+// If the picture is meant to change, run that command and copy its picture over the example.
+test "examples/plan.svg is what README.md's command draws" with scenarios {
+  field = smallholding + "paddock: -20,-15 20,-15 20,15 -20,15\n"
+  expected = """
+    Stake 1: -8,7 on 12.84 m of rope grazes 432 m² of fresh grass.
+    Stake 2: 4,-11 on 12.8 m of rope grazes 319 m² of fresh grass.
+    Stake 3: 18,13 on 9.84 m of rope grazes 121 m² of fresh grass.
+    Stake 4: -15,-15 on 7.02 m of rope grazes 69 m² of fresh grass.
+    Stake 5: 17,-15 on 11.99 m of rope grazes 45 m² of fresh grass.
+    Stake 6: -19,-5 on 5.68 m of rope grazes 41 m² of fresh grass.
+    Stake 7: 5,1 on 8.99 m of rope grazes 28 m² of fresh grass.
+    The plan grazes 1055 of the paddock's 1112 m².
+
+    """
+  with_tool(() => {
+    expect run_on(field, "--plan 7") == CommandResult { stdout: expected }
+    expect read_file("goat.svg") == plan_in_readme
+  })
+}
+
 test "--step changes the suggested rope in the report and the picture, and no more" with scenarios {
   with_tool(() => {
     usual = run_command("-", input: smallholding)
@@ -148,16 +271,14 @@ test "--step rounds neither --rope nor a bed's distance" with scenarios {
   expected = """
     The goat is on 4.13 m of rope, staked at 0,0. It grazes about 53.586 m².
 
-    Going anticlockwise, it walks right round the stake, and the rope catches on nothing.
-    Going clockwise, it walks right round the stake, and the rope catches on nothing.
+    {laps_in_the_open}
 
     Roses: out of reach, 4.26 m from the stake by the shortest way.
     The garden is safe. A rope of 4 m spares every bed.
 
     """
   with_tool(() => {
-    expect run_command("- -o goat.svg --step 0.5 --rope 4.13", input: field)
-      == CommandResult { stdout: expected }
+    expect run_on(field, "--step 0.5 --rope 4.13") == CommandResult { stdout: expected }
   })
 }
 
@@ -189,16 +310,14 @@ test "a round rope is the step below a bed that's a millimetre past a knot" with
   expected = """
     The goat is on 3 m of rope, staked at 0,0. It grazes about 28.274 m².
 
-    Going anticlockwise, it walks right round the stake, and the rope catches on nothing.
-    Going clockwise, it walks right round the stake, and the rope catches on nothing.
+    {laps_in_the_open}
 
     Roses: out of reach, 4 m from the stake by the shortest way.
     The garden is safe. A rope of 3.5 m spares every bed.
 
     """
   with_tool(() => {
-    expect run_command("- -o goat.svg --step 0.5", input: field)
-      == CommandResult { stdout: expected }
+    expect run_on(field, "--step 0.5") == CommandResult { stdout: expected }
   })
 }
 
@@ -212,8 +331,19 @@ test "so is a planned rope" with scenarios {
 
     """
   with_tool(() => {
-    expect run_command("- -o goat.svg --plan 3 --step 0.5", input: field)
-      == CommandResult { stdout: expected }
+    expect run_on(field, "--plan 3 --step 0.5") == CommandResult { stdout: expected }
+  })
+}
+
+test "a coarse step can leave a plan with no places" with scenarios {
+  field = "stake: 0,0\nrope: 1\nbed: 1.9,-1 17,0 1.9,1\npaddock: -1,-1 1,-1 1,1 -1,1\n"
+  expected = """
+    No fresh grass is left in safe reach.
+    The plan grazes 0 of the paddock's 4 m².
+
+    """
+  with_tool(() => {
+    expect run_on(field, "--plan 3 --step 5") == CommandResult { stdout: expected }
   })
 }
 
@@ -254,7 +384,8 @@ test "each kind of trouble has its exit code" with scenarios {
       stderr: "goat: --rope takes metres, from 0.001 to 1000000\n",
     }
 
-    expect run_command("barn.txt -o no/such.svg").exit_code == 3
+    unsaved = run_command("barn.txt -o no/such.svg")
+    expect unsaved.exit_code == 3 and unsaved.stdout == ""
     expect run_command("").exit_code == 2
     expect run_command("--help").stdout.contains("usage")
   })
