@@ -1,15 +1,25 @@
 import ./maps { Drawn, Kind }
+import ./model { World }
 import ./plan { Plan }
 import ./plan_picture
+import ./walk
 import ./viewer { deepest }
+
+test "all the grazed ground is on the map" (seed: u32) {
+  field = Field { ..World.random(seed).field, beds: [] }
+  drawn = Drawn.of_walk(field)
+  for move in walk.grazing_moves(walk.laps(field)) {
+    expect drawn.is_on_map(drawn.pixel(move.pivot.spot() + move.to))
+  }
+}
 
 test "a long bed just beyond the grazed ground is on the map, with the end of the dotted way" {
   kind = each(Kind.all)
   drawn = Drawn.new(Field.read(maps.strip_beyond_reach), kind)
   beans = drawn.shapes[0]
-  expect drawn.has(beans[0].mix(beans[1], 0.5), inset: 20.0)
+  expect drawn.is_on_map(beans[0].mix(beans[1], 0.5), inset: 20.0)
   if kind is :walk {
-    expect drawn.end_of_way() is some(end) and drawn.has(end, inset: 20.0)
+    expect drawn.end_of_way() is some(end) and drawn.is_on_map(end, inset: 20.0)
   }
 }
 
@@ -35,10 +45,12 @@ test "the nearest part of each near bed and obstacle is on the map" (seed: u32, 
     (_, least) = gaps.min_by(((_, gap)) => gap) else panic("a shape has a border")
 
     // Two parts may be as near as each other.
-    expect gaps.any(((spot, gap)) => gap < max(least, 0.0) + 1.0 and drawn.has(spot, inset: 20.0))
+    expect gaps.any(
+      ((spot, gap)) => gap < max(least, 0.0) + 1.0 and drawn.is_on_map(spot, inset: 20.0)
+    )
   }
 
-  if drawn.end_of_way() is some(end) and near.has(end) { expect drawn.has(end, inset: 20.0) }
+  if drawn.end_of_way() is some(end) and near.has(end) { expect drawn.is_on_map(end, inset: 20.0) }
 }
 
 test "a bed is near up to three quarters of the grazed ground's width from it, however long it is" {
@@ -47,7 +59,7 @@ test "a bed is near up to three quarters of the grazed ground's width from it, h
   alone = "stake: 0,0\nrope: 5\npaddock: -0.9,-0.9 0.9,-0.9 0.9,0.9 -0.9,0.9\n"
   bed = "bed: -{half},{south} {half},{south} {half},14 -{half},14"
   drawn = Drawn.new(Field.read(alone + bed), kind)
-  expect drawn.has(drawn.shapes[0][0].mix(drawn.shapes[0][1], 0.5)) == is_near
+  expect drawn.is_on_map(drawn.shapes[0][0].mix(drawn.shapes[0][1], 0.5)) == is_near
   expect is_near or drawn.grazed() == Drawn.new(Field.read(alone), kind).grazed()
 }
 
@@ -58,8 +70,8 @@ test "the dotted way's end is on the map, even if another part of its bed is nea
     building: -99,5.5 11.5,5.5 11.5,5.6 -99,5.6
     bed: -99,6 99,6 99,-99 -99,-99 -99,-11 98,-11 98,5.8 -99,5.8
     """)
-  drawn = Drawn.new(field, :walk)
-  expect drawn.end_of_way() is some(end) and drawn.has(end, inset: 20.0)
+  drawn = Drawn.of_walk(field)
+  expect drawn.end_of_way() is some(end) and drawn.is_on_map(end, inset: 20.0)
 }
 
 test "a plan of no stakes shows a long bed that's near its paddock" {

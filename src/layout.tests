@@ -4,12 +4,12 @@ import ./maps { Drawn, Kind }
 import ./metres
 import ./model { World }
 import ./plan { Plan }
-import ./viewer { Element, depth_in }
+import ./viewer { Element, depth_in, rounding }
 
 test "a long bed has its label, whether it's eaten or just out of reach" {
   eaten = Field.read("stake: 0,0\nrope: 5\nbed Beans: 3,-15 5,-15 5,15 3,15")
-  expect Drawn.new(eaten, :walk).label("Beans, 3 m") is not none
-  expect Drawn.new(Field.read(maps.strip_beyond_reach), :walk).label("Beans, 6 m") is not none
+  expect Drawn.of_walk(eaten).label("Beans, 3 m") is not none
+  expect Drawn.of_walk(Field.read(maps.strip_beyond_reach)).label("Beans, 6 m") is not none
 }
 
 test "a long bed has its label in a plan" {
@@ -22,9 +22,9 @@ test "a long bed has its label in a plan" {
 fn check_all_named(drawn: Drawn) {
   for i, shape in drawn.shapes {
     (border, label) = (maps.border(shape, 4.0), drawn.label_of(i))
-    if border.any(spot => drawn.has(spot, inset: 6.0)) {
+    if border.any(spot => drawn.is_on_map(spot, inset: 6.0)) {
       expect label is some(found) and drawn.label(found.text) is not none
-    } else if not border.any(spot => drawn.has(spot, inset: -4.0)) {
+    } else if not border.any(spot => drawn.is_on_map(spot, inset: -4.0)) {
       expect label is none
     }
   }
@@ -34,9 +34,6 @@ test "a lone shape has its label on the map, just if some of it is there" (seed:
   drawn = Drawn.new(maps.sprawling_field(seed, 1), kind)
   if drawn.shapes.size == 1 { check_all_named(drawn) }
 }
-
-// Positions are written to a tenth of a pixel.
-const rounding = 0.15
 
 fn is_over(label: Element, shape: [Spot]) -> Bool {
   shape.any(corner => label.covers(corner, Spot.zero()))
@@ -53,7 +50,7 @@ fn check_belonging(drawn: Drawn) {
     expect depth > 0.0 or others.all(other => depth_in(other, label.middle()) < 0.0)
     if drawn.pointer_of(label) is some(line) {
       expect label.covers(line[0], vec2(0.0, 3.0))
-      expect drawn.has(line[1]) and depth_in(shape, line[1]) > -rounding
+      expect drawn.is_on_map(line[1]) and depth_in(shape, line[1]) > -rounding
     } else {
       expect depth > -18.0
       for other in others {
@@ -149,13 +146,13 @@ fn marks(drawn: Drawn) -> List<(Spot, Spot)> {
 // In the still picture, each label is wholly on the map, and clear of the stakes, the flags, the
 // goat, the rope, the other labels and their lines.
 fn check_legible(drawn: Drawn) {
-  (labels, in_the_way) = (drawn.svg.all("class", "label"), marks(drawn))
+  (labels, in_the_way) = (drawn.labels(), marks(drawn))
   rope = drawn.svg.all("id", "free-end").map(line => line.value("points").points())
   lines = (labels.filter_map(label => drawn.pointer_of(label)) + rope).flat_map(
     line => maps.border(line, 4.0)
   )
   for label in labels {
-    expect label.corners().all(corner => drawn.has(corner))
+    expect label.corners().all(corner => drawn.is_on_map(corner))
     expect not labels.any(other => label.overprints(other))
     expect not in_the_way.any(((at, reach)) => label.covers(at, reach))
     expect not lines.any(spot => label.covers(spot, Spot.zero()))
@@ -232,7 +229,7 @@ test "the smallholding's pictures have all of their labels" {
   drawn = Drawn.new(field, kind, stakes)
 
   // There are three beds, four obstacles and the scale bar.
-  expect drawn.svg.all("class", "label").size == 8 + ropes
+  expect drawn.labels().size == 8 + ropes
   check_legible(drawn)
   check_belonging(drawn)
 }

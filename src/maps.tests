@@ -2,37 +2,80 @@
 import math { tau }
 import random
 import vectors { vec2 }
+import ./canvas { Canvas }
 import ./field { Field }
 import ./model { Spot, direction }
 import ./picture
 import ./plan { Plan }
 import ./plan_picture
+import ./reach { Reach }
+import ./report
 import ./survey { Survey }
 import ./viewer { Element, Svg }
 
 pub type Kind = walk | plan
 
-// `shapes` has the corners of each bed, and then of each obstacle.
-pub data Drawn { field: Field, svg: Svg, shapes: List<List<Spot>> }
-
-// A plan has to have at least one stake.
-pub fn Drawn.new(field: Field, kind: Kind, stakes: Int = 3) -> Drawn {
-  svg = Svg.read(match kind {
-    :walk => picture.draw(Survey.new(field))
-    :plan => plan_picture.draw(Plan.new(field, stakes))
-  })
-
-  polygons = svg.children("beds")
-    + svg.elements.filter(element => element.get("class") is "building" | "post")
-  Drawn { field, shapes: polygons.map(polygon => polygon.value("points").points()), svg }
+pub data Drawn {
+  field: Field,
+  svg: Svg,
+  report: Text,              // What's printed along with the picture.
+  canvas: Canvas,            // The program's choice of centre and scale.
+  middle: Spot,              // The map's.
+  half_size: Spot,           // From its middle to a corner.
+  shapes: List<List<Spot>>,  // The corners of each bed, and then of each obstacle.
 }
 
-// Whether the pixel is at least `inset` inside the map's edge.
-pub fn Drawn.has(self, pixel: Spot, inset: F64 = 0.0) -> Bool {
-  map = @svg.children("map")[0]
-  from_middle = pixel - map.place() - vec2(map.number("width"), map.number("height")) / 2.0
-  from_middle.x.abs() + inset <= map.number("width") / 2.0
-    and from_middle.y.abs() + inset <= map.number("height") / 2.0
+pub fn obstacles_in(svg: Svg) -> List<Element> {
+  svg.elements.filter(element => element.get("class") is "building" | "post")
+}
+
+fn Drawn.read(field: Field, source: Str, report: Str, canvas: Canvas) -> Drawn {
+  svg = Svg.read(source)
+  shapes =
+    (svg.children("beds") + obstacles_in(svg)).map(polygon => polygon.value("points").points())
+  map = svg.children("map")[0]
+  half_size = vec2(map.number("width"), map.number("height")) / 2.0
+  Drawn { field, svg, report, canvas, middle: map.place() + half_size, half_size, shapes }
+}
+
+pub fn Drawn.of_walk(field: Field, seconds: F64? = none) -> Drawn {
+  survey = Survey.new(field)
+  words = report.write(survey, lists_corners: false)
+  Drawn.read(field, picture.draw(survey, seconds), words, Canvas.new(survey))
+}
+
+// None if the plan has no stakes, and so nothing to play.
+pub fn Drawn.of_plan(plan: Plan) -> Drawn? {
+  if plan.places.is_empty() { return none }
+  grazing = plan.places.flat_map(place => Reach.new(place, plan.field.yard).slices)
+  fence = plan.paddock.outline.bounds
+  canvas = Canvas.around(grazing, plan.field, also: [fence.low.spot(), fence.high.spot()])
+  Drawn.read(plan.field, plan_picture.draw(plan), report.write_plan(plan), canvas)
+}
+
+pub fn Drawn.new(field: Field, kind: Kind, stakes: Int = 3) -> Drawn {
+  match kind {
+    :walk => Drawn.of_walk(field)
+    :plan => Drawn.of_plan(Plan.new(field, stakes)) else panic("the field has room for a stake")
+  }
+}
+
+// Where a spot of the field belongs. East is to the right, and north is up.
+pub fn Drawn.pixel(self, millimetres: Spot) -> Spot {
+  @middle + (millimetres - @canvas.centre).times(vec2(@canvas.scale, -@canvas.scale))
+}
+
+// Whether the pixel is more than `inset` inside the map's edge.
+pub fn Drawn.is_on_map(self, pixel: Spot, inset: F64 = 0.0) -> Bool {
+  room = @half_size - (pixel - @middle).abs()
+  room.x > inset and room.y > inset
+}
+
+// Where each stake is marked. A plan repeats its markers in the list under the map.
+pub fn Drawn.stakes(self) -> List<Spot> {
+  planned = @svg.all("class", "stake")
+  markers = @svg.all("r", "4.5") + planned[..planned.size / 2]
+  markers.map(marker => marker.value("transform").points()[0])
 }
 
 pub fn Drawn.end_of_way(self) -> Spot? {
@@ -40,16 +83,18 @@ pub fn Drawn.end_of_way(self) -> Spot? {
   try way.value("points").points().last()
 }
 
+pub fn Drawn.labels(self) -> List<Element> { @svg.all("class", "label") }
+
 // The label with these words, if the map has just one, and all of it shows.
 pub fn Drawn.label(self, words: Str) -> Element? {
-  [label] = @svg.all("class", "label").filter(label => label.text == words)[..] else return none
-  if label.corners().all(corner => @has(corner)) { label } else { none }
+  [label] = @labels().filter(label => label.text == words)[..] else return none
+  if label.corners().all(corner => @is_on_map(corner)) { label } else { none }
 }
 
 // The label of one of `shapes`, wherever it is. No two of them may have the same name.
 pub fn Drawn.label_of(self, shape: Int) -> Element? {
   names = @field.beds.map(bed => bed.name) + @field.yard.obstacles.map(obstacle => obstacle.name)
-  try @svg.all("class", "label").first_where(label => label.text.cut(',').0 == names[shape])
+  try @labels().first_where(label => label.text.cut(',').0 == names[shape])
 }
 
 // The two ends of the line that joins a label to its shape.

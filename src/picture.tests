@@ -1,70 +1,38 @@
 import random
-import ./canvas { map_top }
 import ./field { Field }
+import ./maps { Drawn }
 import ./model { World }
-import ./viewer { Element, Svg, Value, deepest, depth_in }
-import ./walk
+import ./viewer { Element, Svg, Value, deepest, depth_in, is_near, rounding }
 
-fn drawn(text: Str) -> Text { draw(Survey.new(Field.read(text))) }
+fn picture_of(text: Str) -> Text { draw(Survey.new(Field.read(text))) }
 
 test "the picture gives the verdict, and stains only a bed that's in reach" {
   field = "stake: 0,0\nbed: 5,-1 6,-1 6,1 5,1\n"
-  safe = drawn(field + "rope: 4.99")
+  safe = picture_of(field + "rope: 4.99")
   expect safe.contains(">The garden is safe.<") and safe.contains(`<clipPath id="in-reach"></`)
-  eaten = drawn(field + "rope: 5.5")
+  eaten = picture_of(field + "rope: 5.5")
   expect eaten.contains(">The garden is not safe.<") and eaten.contains(`"in-reach"><polygon`)
   expect eaten.contains("A rope of 4.99 m spares every bed.")
 }
 
 test "a name can't add markup" {
-  svg = drawn("stake: 0,0\nrope: 5\nbed <script>&: 5,-1 6,-1 6,1\npost <b>: 2,2 radius 1")
+  svg = picture_of("stake: 0,0\nrope: 5\nbed <script>&: 5,-1 6,-1 6,1\npost <b>: 2,2 radius 1")
   expect svg.contains("&lt;script&gt;&amp;")
   expect not svg.contains("<script") and not svg.contains("<b>")
 }
 
-test "all the grazed ground is on the map" (seed: u32) {
-  survey = Survey.new(Field { ..model.World.random(seed).field, beds: [] })
-  canvas = Canvas.new(survey)
-  for move in walk.grazing_moves(survey.laps) {
-    pixel = canvas.pixel(move.pivot.spot() + move.to)
-    expect margin < pixel.x < width - margin and map_top < pixel.y < canvas.map_bottom()
-  }
-}
-
-// Positions are written to a tenth of a pixel, and an arc goes by three of them.
-const rounding = 0.15
-
-// A picture as it's read back. `stake` is the pixel that it's marked at.
-data Shown { svg: Svg, stake: Spot, survey: Survey, scale: F64 }
-
-fn Shown.new(field: Field, seconds: F64? = none) -> Shown {
-  survey = Survey.new(field)
-  svg = Svg.read(draw(survey, seconds))
-  marked = svg.only("r", "4.5").value("transform").points()[0]
-  Shown { svg, stake: marked, scale: Canvas.new(survey).scale, survey }
-}
-
-// East is to the right of the stake, and north is above it.
-fn Shown.pixel(self, spot: Spot) -> Spot {
-  @stake + (spot - @survey.field.stake.at.spot()).times(vec2(@scale, -@scale))
-}
-
-fn Shown.is_on_map(self, spot: Spot) -> Bool { Canvas.new(@survey).inner_map().has(@pixel(spot)) }
-
-fn Shown.shading(self, time: F64?) -> List<List<Spot>> {
+fn Drawn.shading(self, time: F64?) -> List<List<Spot>> {
   @svg.children("grazed").map(path => path.value("d", time).polygon())
 }
 
-fn is_near(a: Spot, b: Spot, pixels: F64 = rounding) -> Bool { (a - b).length() < pixels }
-
 test "the SVG shades all the grass in reach, and no more" (seed: u32) {
   world = World.random(seed)
-  (shown, stops, rope) = (Shown.new(world.field), world.stops(), F64(world.field.rope))
-  (halfway, still) = (shown.shading(0.45), shown.shading(none))
+  (drawn, stops, rope) = (Drawn.of_walk(world.field), world.stops(), F64(world.field.rope))
+  (halfway, still) = (drawn.shading(0.45), drawn.shading(none))
   var rng = random.new(seed)
   for _ in 0..150 {
     spot = world.field.stake.at.spot() + (vec2(rng.float(), rng.float()) - 0.5) * (2.1 * rope)
-    pixel = shown.pixel(spot)
+    pixel = drawn.pixel(spot)
     if world.distance_by(stops, spot) < rope {
       expect deepest(still, pixel) > -rounding
     } else {
@@ -77,7 +45,7 @@ test "the shading starts from nothing, spreads behind the rope, and ends as the 
   seed: u32,
   is_rushed: Bool,
 ) {
-  svg = Shown.new(World.random(seed).field, if is_rushed { 1.0 } else { none }).svg
+  svg = Drawn.of_walk(World.random(seed).field, if is_rushed { 1.0 } else { none }).svg
   free_end = svg.only("id", "free-end")
   for path in svg.children("grazed") {
     times = (path.animations.get("d") else panic("each slice is animated")).times
@@ -97,11 +65,9 @@ test "the shading starts from nothing, spreads behind the rope, and ends as the 
   }
 }
 
-fn Shown.report(self) -> Text { report.write(@survey, lists_corners: false) }
-
 // The rest of the report's line that starts with these words.
-fn Shown.reported(self, start: Str) -> Text {
-  for line in @report().lines() {
+fn Drawn.reported(self, start: Str) -> Text {
+  for line in @report.lines() {
     if line.strip_prefix(start) is some(rest) { return rest }
   }
 
@@ -109,12 +75,12 @@ fn Shown.reported(self, start: Str) -> Text {
 }
 
 // What's drawn in the key beside these words.
-fn Shown.swatch(self, words: Str) -> Element {
+fn Drawn.swatch(self, words: Str) -> Element {
   index = @svg.elements.find_where(element => element.text == words) else panic("it's in the key")
   @svg.elements[index - 1]
 }
 
-fn Shown.is_outline(self, polygon: Element, corners: [Spot]) -> Bool {
+fn Drawn.is_outline(self, polygon: Element, corners: [Spot]) -> Bool {
   pixels = polygon.value("points").points()
   pixels.size == corners.size and every i, corner in corners { is_near(pixels[i], @pixel(corner)) }
 }
@@ -129,40 +95,40 @@ fn hue(colour: Str) -> Str {
 }
 
 test "the heading has the report's area, advice and verdict, in red or green" (seed: u32) {
-  shown = Shown.new(World.random(seed).field)
-  (summary, badge) = (shown.svg.only("class", "summary").text, shown.svg.only("class", "badge"))
+  drawn = Drawn.of_walk(World.random(seed).field)
+  (summary, badge) = (drawn.svg.only("class", "summary").text, drawn.svg.only("class", "badge"))
   (figures, some(advice)) = summary.cut_text("m². ") else panic("the summary has an area")
   [_, rope, _, _, _, _, _, _, _, area] = figures.words().list()[..] else panic("it's reworded")
-  expect shown.reported("The goat is on {rope} m of rope").ends_with(" about {area} m².")
-  expect shown.report().ends_with("\n{badge.text} {advice}\n")
-  expect shown.svg.elements.any(title => title.text == "{badge.text} {advice}")
+  expect drawn.reported("The goat is on {rope} m of rope").ends_with(" about {area} m².")
+  expect drawn.report.ends_with("\n{badge.text} {advice}\n")
+  expect drawn.svg.elements.any(title => title.text == "{badge.text} {advice}")
 
-  is_eaten = shown.report().contains("IN REACH")
+  is_eaten = drawn.report.contains("IN REACH")
   expect is_eaten == (badge.text == "The garden is not safe.")
-  expect hue(shown.svg.elements[badge.index - 1].get("fill"))
+  expect hue(drawn.svg.elements[badge.index - 1].get("fill"))
     == if is_eaten { "red" } else { "green" }
 }
 
 fn check_beds(world: World) {
-  shown = Shown.new(world.field)
-  polygons = shown.svg.children("beds")
+  drawn = Drawn.of_walk(world.field)
+  polygons = drawn.svg.children("beds")
   expect polygons.size == world.beds.size
 
   var in_reach = List<Text>()
   for i, bed in world.beds {
-    expect shown.is_outline(polygons[i], bed.points)
-    status = shown.reported("bed {i + 1}: ")
+    expect drawn.is_outline(polygons[i], bed.points)
+    status = drawn.reported("bed {i + 1}: ")
     if status.starts_with("IN REACH") { in_reach.push(polygons[i].get("points")) }
 
     distance = status.cut_text(" from").0.cut(',').1
     words = if distance is some(away) { "bed {i + 1},{away}" } else { "bed {i + 1}" }
 
-    if bed.points.any(spot => shown.is_on_map(spot)) {
-      expect shown.svg.all("class", "label").any(label => label.text == words)
+    if bed.points.any(spot => drawn.is_on_map(drawn.pixel(spot), inset: 4.0)) {
+      expect drawn.labels().any(label => label.text == words)
     }
   }
 
-  expect shown.svg.children("in-reach").map(polygon => polygon.get("points")) == in_reach
+  expect drawn.svg.children("in-reach").map(polygon => polygon.get("points")) == in_reach
 }
 
 test "each bed is drawn with its reported distance, and stained just if it's in reach" (seed: u32) {
@@ -172,83 +138,89 @@ test "each bed is drawn with its reported distance, and stained just if it's in 
 test "a bed that runs off the map keeps its label on it" { check_beds(World.random(61)) }
 
 test "where there's room, a bed's label is just above its middle" {
-  shown = Shown.new(Field.read("stake: 0,0\nrope: 5\nbed: 1,1 4,1 4,3 1,3"))
-  expect is_near(
-    shown.svg.all("class", "label")[0].place(),
-    shown.pixel(vec2(2500.0, 3000.0)),
-    10.0,
-  )
+  drawn = Drawn.of_walk(Field.read("stake: 0,0\nrope: 5\nbed: 1,1 4,1 4,3 1,3"))
+  expect is_near(drawn.labels()[0].place(), drawn.pixel(vec2(2500.0, 3000.0)), 10.0)
 }
 
 test "of two beds, only the one in reach is stained, whichever comes first" {
   (near, far) = ("bed: 2,0 3,0 3,1\n", "bed: 6,0 7,0 7,1\n")
   eaten = each(0, 1)
-  svg = Svg.read(drawn("stake: 0,0\nrope: 5\n" + [near + far, far + near][eaten]))
+  svg = Svg.read(picture_of("stake: 0,0\nrope: 5\n" + [near + far, far + near][eaten]))
   expect svg.children("in-reach").map(polygon => polygon.get("points"))
     == [svg.children("beds")[eaten].get("points")]
 }
 
 test "the grazed grass and the stain have the key's colours, and lie over what they cover" {
-  shown = Shown.new(Field.read("stake: 0,0\nrope: 6\nbed: 5,-1 6,-1 6,1 5,1"))
-  (grazed, stain) = (shown.svg.only("id", "grazed"), shown.svg.only("href", "#grazed"))
+  drawn = Drawn.of_walk(Field.read("stake: 0,0\nrope: 6\nbed: 5,-1 6,-1 6,1 5,1"))
+  (grazed, stain) = (drawn.svg.only("id", "grazed"), drawn.svg.only("href", "#grazed"))
   expect grazed.parent is some(group)
-    and shown.svg.elements[group].get("fill") == shown.swatch("grazed").get("fill")
-  expect stain.get("fill") == shown.swatch("eaten flowers").get("fill")
+    and drawn.svg.elements[group].get("fill") == drawn.swatch("grazed").get("fill")
+  expect stain.get("fill") == drawn.swatch("eaten flowers").get("fill")
   expect hue(stain.get("fill")) == "red" and stain.get("clip-path") == "url(#in-reach)"
 
   // A colour on the slices themselves would override the stain's.
   expect grazed.get("fill") == ""
-  expect grazed.index < shown.svg.only("id", "beds").index < stain.index
+  expect grazed.index < drawn.svg.only("id", "beds").index < stain.index
 }
 
 test "the dotted way goes to the nearest bed, and is as long as the report says" (seed: u32) {
   world = World.random(seed)
-  shown = Shown.new(world.field)
+  drawn = Drawn.of_walk(world.field)
   distances = List.filled_by(world.beds.size, i => {
-    Value.read(shown.reported("bed {i + 1}: ").trim_suffix(".")).numbers.first() else F64.infinity()
+    Value.read(drawn.reported("bed {i + 1}: ").trim_suffix(".")).numbers.first() else F64.infinity()
   })
 
   nearest = distances.min_by(distance => distance) else F64.infinity()
-  lines = shown.svg.all("class", "way").filter(element => element.name == "polyline")
+  lines = drawn.svg.all("class", "way").filter(element => element.name == "polyline")
   expect lines.size == if nearest == F64.infinity() { 0 } else { 1 }
   for line in lines {
     way = line.value("points").points()
-    expect way[0] == shown.stake
-    expect (length_of(way) - nearest * 1000.0 * shown.scale).abs()
-      < 5.0 * shown.scale + F64(way.size) * rounding
+    expect way[0] == drawn.stakes()[0]
+    expect (length_of(way) - nearest * 1000.0 * drawn.canvas.scale).abs()
+      < 5.0 * drawn.canvas.scale + F64(way.size) * rounding
     expect any i, bed in world.beds {
       distances[i] == nearest
-        and depth_in(bed.points.map(spot => shown.pixel(spot)), way[way.size - 1]) > -rounding
+        and depth_in(bed.points.map(spot => drawn.pixel(spot)), way[way.size - 1]) > -rounding
     }
   }
 }
 
 test "each flag stands at the limit that's reported for its lap" (seed: u32) {
-  shown = Shown.new(World.random(seed).field)
+  drawn = Drawn.of_walk(World.random(seed).field)
   for sense in Sense.all {
-    [on_map, in_key] = shown.svg.all("class", sense.name)[..] else panic("each lap has two flags")
-    expect in_key.index == shown.swatch("{sense} limit").index
-    (_, some(place)) = shown.reported("Going {sense}, ").cut_text(" at ") else continue
-    limit = shown.pixel(Value.read(place.trim_suffix(".")).points()[0] * 1000.0)
+    [on_map, in_key] = drawn.svg.all("class", sense.name)[..] else panic("each lap has two flags")
+    expect in_key.index == drawn.swatch("{sense} limit").index
+    (_, some(place)) = drawn.reported("Going {sense}, ").cut_text(" at ") else continue
+    limit = drawn.pixel(Value.read(place.trim_suffix(".")).points()[0] * 1000.0)
 
     // The report rounds each coordinate to a centimetre.
-    expect is_near(on_map.value("transform").points()[0], limit, 7.1 * shown.scale + rounding)
+    expect is_near(
+      on_map.value("transform").points()[0],
+      limit,
+      7.1 * drawn.canvas.scale + rounding,
+    )
   }
+}
+
+test "the stake is marked where it stands, to the nearest tenth of a pixel" (seed: u32) {
+  drawn = Drawn.of_walk(World.random(seed).field)
+  [marked] = drawn.stakes()[..] else panic("a walk has one stake")
+  expect (marked - drawn.pixel(drawn.field.stake.at.spot())).max_abs_component() < 0.0501
 }
 
 test "each obstacle is drawn where it stands" (seed: u32) {
   field = World.random(seed).field
-  shown = Shown.new(field)
-  polygons = shown.svg.elements.filter(element => element.get("class") is "building" | "post")
+  drawn = Drawn.of_walk(field)
+  polygons = maps.obstacles_in(drawn.svg)
   expect polygons.size == field.yard.obstacles.size
   for i, obstacle in field.yard.obstacles {
     expect polygons[i].get("class") == obstacle.kind.name
-    expect shown.is_outline(polygons[i], obstacle.outline.edges.map(edge => edge.from.spot()))
+    expect drawn.is_outline(polygons[i], obstacle.outline.edges.map(edge => edge.from.spot()))
   }
 }
 
 test "the scale bar measures the rope that's drawn" (rope: metres.Length) {
-  svg = Shown.new(Field.read("stake: 3,4\nrope: {metres.show(rope)}")).svg
+  svg = Drawn.of_walk(Field.read("stake: 3,4\nrope: {metres.show(rope)}")).svg
   bar = svg.elements.first_where(path => path.get("d").ends_with("v-5")) else panic("there's a bar")
   pixels = bar.value("d").numbers[3]
   stated = Value.read(svg.elements[bar.index + 1].text)
@@ -264,14 +236,14 @@ fn moments() -> List<F64?> {
 }
 
 test "the rope runs unbroken from the stake to the goat, and the gauge measures it" (seed: u32) {
-  shown = Shown.new(World.random(seed).field)
-  svg = shown.svg
+  drawn = Drawn.of_walk(World.random(seed).field)
+  (svg, marked) = (drawn.svg, drawn.stakes()[0])
   goat = svg.elements[svg.only("href", "#goat").parent else panic("the goat is in a group")]
   gauge = svg.only("class", "free")
-  rope = F64(shown.survey.field.rope) * shown.scale
+  rope = F64(drawn.field.rope) * drawn.canvas.scale
   on_map = rope / gauge.number("width")
   for time in moments() {
-    var end = shown.stake, left = gauge.number("x")
+    var end = marked, left = gauge.number("x")
     (bars, marks) = (svg.visible("held", time), svg.visible("catch", time))
 
     // Spans are written in the order of their release.
@@ -291,23 +263,23 @@ test "the rope runs unbroken from the stake to the goat, and the gauge measures 
 }
 
 test "each lap's caption says which way the goat is going" {
-  shown = Shown.new(Field.read("stake: 0,0\nrope: 5"))
-  free_end = shown.svg.only("id", "free-end")
+  drawn = Drawn.of_walk(Field.read("stake: 0,0\nrope: 5"))
+  (free_end, marked) = (drawn.svg.only("id", "free-end"), drawn.stakes()[0])
   for tick in 10..89 {
     time = F64(tick) / 100.0
     before = free_end.value("points", time).points()[1]
     after = free_end.value("points", time + 1e-4).points()[1]
 
     // The page's y runs down.
-    is_clockwise = (before - shown.stake).cross(after - shown.stake) > 0.0
-    expect shown.svg.visible("lap clockwise", time).any(lap => lap.text == "clockwise")
+    is_clockwise = (before - marked).cross(after - marked) > 0.0
+    expect drawn.svg.visible("lap clockwise", time).any(lap => lap.text == "clockwise")
       == is_clockwise
-    expect shown.svg.visible("lap anticlockwise", time).is_empty() == is_clockwise
+    expect drawn.svg.visible("lap anticlockwise", time).is_empty() == is_clockwise
   }
 }
 
 test "the goat faces the way that it's going" {
-  svg = Svg.read(drawn("stake: 0,0\nrope: 5"))
+  svg = Svg.read(picture_of("stake: 0,0\nrope: 5"))
   (goat, free_end) = (svg.only("href", "#goat"), svg.only("id", "free-end"))
   for tick in 0..89 {
     time = F64(tick) / 100.0
@@ -320,7 +292,7 @@ test "the goat faces the way that it's going" {
 }
 
 test "the map and the gauge name the right obstacles, and a bed just out of reach is on the map" {
-  shown = Shown.new(Field.read("""
+  drawn = Drawn.of_walk(Field.read("""
     stake: 0,0
     rope: 6
     building Barn: -3,4 3,4 3,6 -3,6
@@ -329,29 +301,22 @@ test "the map and the gauge name the right obstacles, and a bed just out of reac
     """))
 
   for (name, y) in [("Barn", 5000.0), ("Sty", -5000.0)] {
-    expect shown.svg.all("class", "label")
-      .any(label => label.text == name and is_near(label.place(), shown.pixel(vec2(0.0, y)), 5.0))
+    expect drawn.labels()
+      .any(label => label.text == name and is_near(label.place(), drawn.pixel(vec2(0.0, y)), 5.0))
   }
 
-  for mark in shown.svg.all("class", "catch") {
-    name = if mark.value("transform").points()[0].y < shown.stake.y { "Barn" } else { "Sty" }
-    expect shown.svg.all("class", "span")
+  for mark in drawn.svg.all("class", "catch") {
+    name = if mark.value("transform").points()[0].y < drawn.stakes()[0].y { "Barn" } else { "Sty" }
+    expect drawn.svg.all("class", "span")
       .any(words => words.parent == mark.parent and words.text == "to {name}")
   }
 
-  expect shown.pixel(vec2(10_000.0, 0.0)).x < width - margin
-}
-
-// In Chromium, a label's letters are about 7.5 pixels wide.
-fn is_on_map(label: Element) -> Bool {
-  half = 3.75 * F64(label.text.char_count())
-  margin <= label.number("x") - half and label.number("x") + half <= width - margin
+  expect drawn.pixel(vec2(10_000.0, 0.0)).x < width - margin
 }
 
 test "the label of a bed at the map's edge isn't cut off" {
-  svg = Svg.read(drawn("stake: 0,0\nrope: 60\nbed Strawberries: 125.5,-1 127,-1 127,1 125.5,1"))
-  expect svg.all("class", "label")
-    .any(label => label.text == "Strawberries, 125.5 m" and is_on_map(label))
+  field = Field.read("stake: 0,0\nrope: 60\nbed Strawberries: 125.5,-1 127,-1 127,1 125.5,1")
+  expect Drawn.of_walk(field).label("Strawberries, 125.5 m") is not none
 }
 
 fn check_whole_label(seed: u32) {
@@ -360,14 +325,14 @@ fn check_whole_label(seed: u32) {
   name = "n".repeat(1 + rng.below(60))
   corners = "{x - 1},{y} {x + 1},{y} {x},{y + 1}"
   shapes = ["bed {name}: {corners}", "building {name}: {corners}", "post {name}: {x},{y} radius 1"]
-  shown = Shown.new(Field.read("stake: 0,0\nrope: 10\n" + shapes[rng.below(3)]))
-  label = shown.svg.all("class", "label")[0]
-  expect label.text.starts_with(name) and is_on_map(label)
+  drawn = Drawn.of_walk(Field.read("stake: 0,0\nrope: 10\n" + shapes[rng.below(3)]))
+  label = drawn.labels()[0]
+  expect label.text.starts_with(name) and label.corners().all(corner => drawn.is_on_map(corner))
 
-  middle = shown.pixel(vec2(F64(x), F64(y)) * 1000.0)
+  middle = drawn.pixel(vec2(F64(x), F64(y)) * 1000.0)
   expect (label.number("x") - middle.x).abs() < 3.75 * F64(label.text.char_count())
-    or shown.svg.all("class", "pointer").size == 1
-  _ = check_labels(shown.survey.field)
+    or drawn.svg.all("class", "pointer").size == 1
+  _ = check_labels(drawn.field)
 }
 
 test "everything on the map has its whole label there" (seed: u32) { check_whole_label(seed) }
@@ -375,17 +340,17 @@ test "everything on the map has its whole label there" (seed: u32) { check_whole
 test "a long name that would run across the stake goes elsewhere" { check_whole_label(47) }
 
 test "a bed that's left off the map has no label" {
-  svg = Svg.read(drawn("stake: 0,0\nrope: 5\nbed: 90,0 91,0 91,1"))
+  svg = Svg.read(picture_of("stake: 0,0\nrope: 5\nbed: 90,0 91,0 91,1"))
   expect svg.all("class", "label").map(label => label.text) == ["2 m"]
 }
 
 // Returns the names of the obstacles that have a label.
 fn check_labels(field: Field) -> List<Text> {
-  shown = Shown.new(field)
-  all = shown.svg.all("class", "label")
+  drawn = Drawn.of_walk(field)
+  all = drawn.labels()
   named = all.filter(label => field.yard.obstacles.any(obstacle => obstacle.name == label.text))
   for label in named {
-    expect not label.covers(shown.stake, vec2(5.5, 5.5))
+    expect not label.covers(drawn.stakes()[0], vec2(5.5, 5.5))
     expect not all.any(other => label.overprints(other))
   }
 
@@ -414,7 +379,7 @@ test "an obstacle's label gives way to the stake, a bed's label and the scale ba
 test "wide letters need more room" {
   (name, fit_in_a_row) = each(("nnnnnn", true), ("WWWWWW", false), ("山羊山羊山羊", false))
   posts = "post {name}: 7,9.5 radius 0.05\npost {name}: 9.4,9.5 radius 0.05"
-  labels = Svg.read(drawn("stake: 0,0\nrope: 10\n" + posts)).all("class", "label")
+  labels = Svg.read(picture_of("stake: 0,0\nrope: 10\n" + posts)).all("class", "label")
   expect labels[0].text == name and labels[1].text == name
   expect (labels[0].get("y") == labels[1].get("y")) == fit_in_a_row
 }

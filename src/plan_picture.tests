@@ -1,44 +1,23 @@
 import random
 import ./field { Field }
+import ./maps { Drawn }
 import ./model { World }
-import ./viewer { Element, Svg, Value, depth_in }
-
-// Positions are written to a tenth of a pixel, and an arc goes by three of them.
-const rounding = 0.15
-
-data Shown { plan: Plan, svg: Svg, canvas: Canvas }
-
-// None if the plan has no stakes, and so nothing to play.
-fn Shown.new(field: Field, wanted: Int) -> Shown? {
-  plan = Plan.new(field, wanted)
-  if plan.places.is_empty() { return none }
-  Shown { svg: Svg.read(draw(plan)), canvas: Sheet.new(plan, none).canvas, plan }
-}
-
-fn Shown.is_on_map(self, pixel: Spot) -> Bool {
-  map = @svg.children("map")[0]
-  inset = pixel - map.place()
-  0.0 < inset.x < map.number("width") and 0.0 < inset.y < map.number("height")
-}
-
-// The markers on the map come before those in the list.
-fn Shown.markers(self) -> List<Spot> {
-  @svg.all("class", "stake")[..@plan.places.size].map(stake => stake.value("transform").points()[0])
-}
+import ./viewer { Element, Svg, Value, depth_in, is_near, rounding }
 
 test "each stake shades just the ground that it reaches" (seed: u32) {
   (world, _) = World.with_paddock(seed)
-  shown = Shown.new(world.field, 3) else return
+  plan = Plan.new(world.field, 3)
+  drawn = Drawn.of_plan(plan) else return
   var rng = random.new(seed)
-  for i, place in shown.plan.places {
+  for i, place in plan.places {
     alone = World { ..world, field: Field { ..world.field, stake: place.stake } }
     (stops, rope) = (alone.stops(), F64(place.rope))
-    slices = shown.svg.children("ground-{i + 1}").map(path => path.value("d").polygon())
+    slices = drawn.svg.children("ground-{i + 1}").map(path => path.value("d").polygon())
     for _ in 0..60 {
       spot = place.stake.at.spot() + (vec2(rng.float(), rng.float()) - 0.5) * (2.1 * rope)
-      pixel = shown.canvas.pixel(spot)
+      pixel = drawn.pixel(spot)
       if alone.distance_by(stops, spot) < rope {
-        expect shown.is_on_map(pixel) and slices.any(slice => depth_in(slice, pixel) > -rounding)
+        expect drawn.is_on_map(pixel) and slices.any(slice => depth_in(slice, pixel) > -rounding)
       } else {
         expect slices.all(slice => depth_in(slice, pixel) < rounding)
       }
@@ -48,30 +27,30 @@ test "each stake shades just the ground that it reaches" (seed: u32) {
 
 test "each stake's line runs along the edge of its ground" (seed: u32) {
   field = World.with_paddock(seed).0.field
-  shown = Shown.new(field, 3) else return
-  for i, place in shown.plan.places {
-    edge = Reach.new(place, field.yard).edge(1.0 / shown.canvas.scale, field.yard)
-    arcs = edge.flat_map(part => copy Value.read(shown.canvas.swept(part, part.to)).numbers[2..])
-    expect shown.svg.all("class", "rim")[i].value("d").numbers == arcs
+  plan = Plan.new(field, 3)
+  drawn = Drawn.of_plan(plan) else return
+  for i, place in plan.places {
+    edge = Reach.new(place, field.yard).edge(1.0 / drawn.canvas.scale, field.yard)
+    arcs = edge.flat_map(part => copy Value.read(drawn.canvas.swept(part, part.to)).numbers[2..])
+    expect drawn.svg.all("class", "rim")[i].value("d").numbers == arcs
   }
 }
 
 test "the paddock, beds, obstacles and stakes are drawn where they are" (seed: u32) {
   field = World.with_paddock(seed).0.field
-  shown = Shown.new(field, 3) else return
-  paddock = shown.svg.only("id", "paddock")
-  expect paddock.value("points").points().all(pixel => shown.is_on_map(pixel))
+  plan = Plan.new(field, 3)
+  drawn = Drawn.of_plan(plan) else return
+  paddock = drawn.svg.only("id", "paddock")
+  expect paddock.value("points").points().all(pixel => drawn.is_on_map(pixel))
 
-  polygons = [paddock]
-    + shown.svg.children("beds")
-    + shown.svg.elements.filter(element => element.get("class") is "building" | "post")
-  outlines = [shown.plan.paddock.outline]
+  polygons = [paddock] + drawn.svg.children("beds") + maps.obstacles_in(drawn.svg)
+  outlines = [plan.paddock.outline]
     + field.beds.map(bed => bed.outline)
     + field.yard.obstacles.map(obstacle => obstacle.outline)
   expect polygons.map(polygon => polygon.get("points"))
-    == outlines.map(outline => shown.canvas.points(outline))
-  for i, pixel in shown.markers() {
-    expect (pixel - shown.canvas.pixel(shown.plan.places[i].stake.at.spot())).length() < rounding
+    == outlines.map(outline => drawn.canvas.points(outline))
+  for i, place in plan.places {
+    expect is_near(drawn.stakes()[i], drawn.pixel(place.stake.at.spot()))
   }
 }
 
@@ -128,22 +107,21 @@ test "a plan of no stakes still shows the paddock and its total" {
 }
 
 test "no label covers a stake or another label" (seed: u32) {
-  shown = Shown.new(World.with_paddock(seed).0.field, 20) else return
-  labels = shown.svg.all("class", "label")
+  drawn = Drawn.of_plan(Plan.new(World.with_paddock(seed).0.field, 20)) else return
+  labels = drawn.labels()
 
   // The first is the scale bar's.
   for label in labels[1..] {
-    expect not shown.markers().any(pixel => label.covers(pixel, vec2(9.5, 9.5)))
+    expect not drawn.stakes().any(pixel => label.covers(pixel, vec2(9.5, 9.5)))
     expect not labels.any(other => label.overprints(other))
   }
 }
 
 test "a rope's length is no nearer to another stake than to its own" (seed: u32) {
-  shown = Shown.new(World.with_paddock(seed).0.field, 20) else return
-  markers = shown.markers()
-  for i, stake in shown.svg.all("class", "stake")[..markers.size] {
-    label = shown.svg.all("class", "label").first_where(label => label.parent == stake.parent)
-      else continue
+  drawn = Drawn.of_plan(Plan.new(World.with_paddock(seed).0.field, 20)) else return
+  markers = drawn.stakes()
+  for i, stake in drawn.svg.all("class", "stake")[..markers.size] {
+    label = drawn.labels().first_where(label => label.parent == stake.parent) else continue
     gaps = markers.map(marker => (label.middle() - marker).length())
     expect gaps.all(gap => gap > gaps[i] - 1.5)
   }
@@ -153,9 +131,9 @@ test "a bed's name is above it, unless a stake is there" {
   (south, is_above) = each((9, true), (1, false))
   field = "stake: 0,0\nrope: 1\nbed Roses: -9,-30 9,-30 9,0.2 -9,0.2\n"
   paddock = "paddock: -0.5,{south} 0.5,{south} 0.5,60 -0.5,60"
-  shown = Shown.new(Field.read(field + paddock), 99) else panic("there's grass")
-  top = shown.canvas.pixel(vec2(0.0, 200.0)).y
-  expect shown.svg.all("class", "label")
+  drawn = Drawn.of_plan(Plan.new(Field.read(field + paddock), 99)) else panic("there's grass")
+  top = drawn.pixel(vec2(0.0, 200.0)).y
+  expect drawn.labels()
     .any(label => label.text == "Roses" and (label.number("y") < top) == is_above)
 }
 

@@ -3,6 +3,11 @@ import math { tau }
 import vectors { vec2 }
 import ./model { Spot, direction }
 
+// Positions are written to a tenth of a pixel, and an arc goes by three of them.
+pub const rounding = 0.15
+
+pub fn is_near(a: Spot, b: Spot, pixels: F64 = rounding) -> Bool { (a - b).length() < pixels }
+
 // The letters of an attribute, such as a path's commands, and its numbers.
 pub data Value { letters: Text, numbers: List<F64> }
 
@@ -126,7 +131,7 @@ pub fn Svg.visible(self, class: Str, time: F64?) -> List<Element> {
 
 // In Chromium, a label's letters are about 7.5 pixels wide, and go from 10 above the baseline to 3
 // below.
-fn Element.half_size(self) -> Spot { vec2(3.75 * F64(@text.char_count()), 6.5) }
+pub fn Element.half_size(self) -> Spot { vec2(3.75 * F64(@text.char_count()), 6.5) }
 
 pub fn Element.middle(self) -> Spot { @place() - vec2(0.0, 3.5) }
 
