@@ -78,9 +78,23 @@ pub fn Drawn.stakes(self) -> List<Spot> {
   markers.map(marker => marker.value("transform").points()[0])
 }
 
+// The rest of the report's line that starts with these words.
+pub fn Drawn.reported(self, start: Str) -> Text {
+  for line in @report.lines() {
+    if line.strip_prefix(start) is some(rest) { return rest }
+  }
+
+  panic("the report has no such line")
+}
+
 pub fn Drawn.end_of_way(self) -> Spot? {
   way = try @svg.all("class", "way").first_where(element => element.name == "polyline")
   try way.value("points").points().last()
+}
+
+// Its label is the next element.
+pub fn Drawn.scale_bar(self) -> Element {
+  @svg.elements.first_where(path => path.get("d").ends_with("v-5")) else panic("there's a bar")
 }
 
 pub fn Drawn.labels(self) -> List<Element> { @svg.all("class", "label") }
@@ -181,4 +195,12 @@ pub const strip_beyond_reach = """
   paddock: -1,-1 1,-1 1,1 -1,1
   bed Beans: -15,6 15,6 15,8 -15,8
   bed Roses: 11,-1 12,-1 12,1 11,1
+  """
+
+pub const barn_and_sty = """
+  stake: 0,0
+  rope: 6
+  building Barn: -3,4 3,4 3,6 -3,6
+  building Sty: -4,-3 4,-3 4,-7 -4,-7
+  bed: 9,0 10,0 10,1
   """

@@ -65,15 +65,6 @@ test "the shading starts from nothing, spreads behind the rope, and ends as the 
   }
 }
 
-// The rest of the report's line that starts with these words.
-fn Drawn.reported(self, start: Str) -> Text {
-  for line in @report.lines() {
-    if line.strip_prefix(start) is some(rest) { return rest }
-  }
-
-  panic("the report has no such line")
-}
-
 // What's drawn in the key beside these words.
 fn Drawn.swatch(self, words: Str) -> Element {
   index = @svg.elements.find_where(element => element.text == words) else panic("it's in the key")
@@ -119,28 +110,16 @@ fn check_beds(world: World) {
     expect drawn.is_outline(polygons[i], bed.points)
     status = drawn.reported("bed {i + 1}: ")
     if status.starts_with("IN REACH") { in_reach.push(polygons[i].get("points")) }
-
-    distance = status.cut_text(" from").0.cut(',').1
-    words = if distance is some(away) { "bed {i + 1},{away}" } else { "bed {i + 1}" }
-
-    if bed.points.any(spot => drawn.is_on_map(drawn.pixel(spot), inset: 4.0)) {
-      expect drawn.labels().any(label => label.text == words)
-    }
   }
 
   expect drawn.svg.children("in-reach").map(polygon => polygon.get("points")) == in_reach
 }
 
-test "each bed is drawn with its reported distance, and stained just if it's in reach" (seed: u32) {
+test "each bed is drawn where it lies, and stained just if it's in reach" (seed: u32) {
   check_beds(World.random(seed))
 }
 
-test "a bed that runs off the map keeps its label on it" { check_beds(World.random(61)) }
-
-test "where there's room, a bed's label is just above its middle" {
-  drawn = Drawn.of_walk(Field.read("stake: 0,0\nrope: 5\nbed: 1,1 4,1 4,3 1,3"))
-  expect is_near(drawn.labels()[0].place(), drawn.pixel(vec2(2500.0, 3000.0)), 10.0)
-}
+test "so is a bed that runs off the map" { check_beds(World.random(61)) }
 
 test "of two beds, only the one in reach is stained, whichever comes first" {
   (near, far) = ("bed: 2,0 3,0 3,1\n", "bed: 6,0 7,0 7,1\n")
@@ -220,8 +199,8 @@ test "each obstacle is drawn where it stands" (seed: u32) {
 }
 
 test "the scale bar measures the rope that's drawn" (rope: metres.Length) {
-  svg = Drawn.of_walk(Field.read("stake: 3,4\nrope: {metres.show(rope)}")).svg
-  bar = svg.elements.first_where(path => path.get("d").ends_with("v-5")) else panic("there's a bar")
+  drawn = Drawn.of_walk(Field.read("stake: 3,4\nrope: {metres.show(rope)}"))
+  (svg, bar) = (drawn.svg, drawn.scale_bar())
   pixels = bar.value("d").numbers[3]
   stated = Value.read(svg.elements[bar.index + 1].text)
   expect stated.letters == "m" and 50.0 < pixels < 150.0
@@ -291,19 +270,8 @@ test "the goat faces the way that it's going" {
   }
 }
 
-test "the map and the gauge name the right obstacles, and a bed just out of reach is on the map" {
-  drawn = Drawn.of_walk(Field.read("""
-    stake: 0,0
-    rope: 6
-    building Barn: -3,4 3,4 3,6 -3,6
-    building Sty: -4,-3 4,-3 4,-7 -4,-7
-    bed: 9,0 10,0 10,1
-    """))
-
-  for (name, y) in [("Barn", 5000.0), ("Sty", -5000.0)] {
-    expect drawn.labels()
-      .any(label => label.text == name and is_near(label.place(), drawn.pixel(vec2(0.0, y)), 5.0))
-  }
+test "the gauge names the right obstacles, and a bed just out of reach is on the map" {
+  drawn = Drawn.of_walk(Field.read(maps.barn_and_sty))
 
   for mark in drawn.svg.all("class", "catch") {
     name = if mark.value("transform").points()[0].y < drawn.stakes()[0].y { "Barn" } else { "Sty" }
@@ -311,75 +279,5 @@ test "the map and the gauge name the right obstacles, and a bed just out of reac
       .any(words => words.parent == mark.parent and words.text == "to {name}")
   }
 
-  expect drawn.pixel(vec2(10_000.0, 0.0)).x < width - margin
-}
-
-test "the label of a bed at the map's edge isn't cut off" {
-  field = Field.read("stake: 0,0\nrope: 60\nbed Strawberries: 125.5,-1 127,-1 127,1 125.5,1")
-  expect Drawn.of_walk(field).label("Strawberries, 125.5 m") is not none
-}
-
-fn check_whole_label(seed: u32) {
-  var rng = random.new(seed)
-  (x, y) = ([-1, 1][rng.below(2)] * (2 + rng.below(22)), rng.below(21) - 10)
-  name = "n".repeat(1 + rng.below(60))
-  corners = "{x - 1},{y} {x + 1},{y} {x},{y + 1}"
-  shapes = ["bed {name}: {corners}", "building {name}: {corners}", "post {name}: {x},{y} radius 1"]
-  drawn = Drawn.of_walk(Field.read("stake: 0,0\nrope: 10\n" + shapes[rng.below(3)]))
-  label = drawn.labels()[0]
-  expect label.text.starts_with(name) and label.corners().all(corner => drawn.is_on_map(corner))
-
-  middle = drawn.pixel(vec2(F64(x), F64(y)) * 1000.0)
-  expect (label.number("x") - middle.x).abs() < 3.75 * F64(label.text.char_count())
-    or drawn.svg.all("class", "pointer").size == 1
-  _ = check_labels(drawn.field)
-}
-
-test "everything on the map has its whole label there" (seed: u32) { check_whole_label(seed) }
-
-test "a long name that would run across the stake goes elsewhere" { check_whole_label(47) }
-
-test "a bed that's left off the map has no label" {
-  svg = Svg.read(picture_of("stake: 0,0\nrope: 5\nbed: 90,0 91,0 91,1"))
-  expect svg.all("class", "label").map(label => label.text) == ["2 m"]
-}
-
-// Returns the names of the obstacles that have a label.
-fn check_labels(field: Field) -> List<Text> {
-  drawn = Drawn.of_walk(field)
-  all = drawn.labels()
-  named = all.filter(label => field.yard.obstacles.any(obstacle => obstacle.name == label.text))
-  for label in named {
-    expect not label.covers(drawn.stakes()[0], vec2(5.5, 5.5))
-    expect not all.any(other => label.overprints(other))
-  }
-
-  named.map(label => label.text)
-}
-
-test "no obstacle's label covers the stake or another label" (seed: u32) {
-  _ = check_labels(World.random(seed).field)
-}
-
-test "in a close row of posts, each has a label" {
-  posts = List.filled_by(6, i => "post: {5 * i},42 radius 0.05\n").join("")
-  expect check_labels(Field.read("stake: 0,0\nrope: 40\n" + posts))
-    == List.filled_by(6, i => "post {i + 1}")
-}
-
-test "an obstacle's label gives way to the stake, a bed's label and the scale bar's" {
-  crowded = each(
-    "post: 0,0.4 radius 0.05",
-    "post: 9,9 radius 0.05\nbed: 8.5,8 9.5,8 9,8.2",
-    "post: -11.8,-9.95 radius 0.05\nbed: 11.8,10 11,10 11,9",
-  )
-  expect check_labels(Field.read("stake: 0,0\nrope: 10\n" + crowded)) == ["post 1"]
-}
-
-test "wide letters need more room" {
-  (name, fit_in_a_row) = each(("nnnnnn", true), ("WWWWWW", false), ("山羊山羊山羊", false))
-  posts = "post {name}: 7,9.5 radius 0.05\npost {name}: 9.4,9.5 radius 0.05"
-  labels = Svg.read(picture_of("stake: 0,0\nrope: 10\n" + posts)).all("class", "label")
-  expect labels[0].text == name and labels[1].text == name
-  expect (labels[0].get("y") == labels[1].get("y")) == fit_in_a_row
+  expect drawn.is_on_map(drawn.pixel(vec2(10_000.0, 0.0)))
 }

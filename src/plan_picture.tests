@@ -106,37 +106,6 @@ test "a plan of no stakes still shows the paddock and its total" {
   expect not svg.contains("<animate") and not svg.contains("NaN")
 }
 
-test "no label covers a stake or another label" (seed: u32) {
-  drawn = Drawn.of_plan(Plan.new(World.with_paddock(seed).0.field, 20)) else return
-  labels = drawn.labels()
-
-  // The first is the scale bar's.
-  for label in labels[1..] {
-    expect not drawn.stakes().any(pixel => label.covers(pixel, vec2(9.5, 9.5)))
-    expect not labels.any(other => label.overprints(other))
-  }
-}
-
-test "a rope's length is no nearer to another stake than to its own" (seed: u32) {
-  drawn = Drawn.of_plan(Plan.new(World.with_paddock(seed).0.field, 20)) else return
-  markers = drawn.stakes()
-  for i, stake in drawn.svg.all("class", "stake")[..markers.size] {
-    label = drawn.labels().first_where(label => label.parent == stake.parent) else continue
-    gaps = markers.map(marker => (label.middle() - marker).length())
-    expect gaps.all(gap => gap > gaps[i] - 1.5)
-  }
-}
-
-test "a bed's name is above it, unless a stake is there" {
-  (south, is_above) = each((9, true), (1, false))
-  field = "stake: 0,0\nrope: 1\nbed Roses: -9,-30 9,-30 9,0.2 -9,0.2\n"
-  paddock = "paddock: -0.5,{south} 0.5,{south} 0.5,60 -0.5,60"
-  drawn = Drawn.of_plan(Plan.new(Field.read(field + paddock), 99)) else panic("there's grass")
-  top = drawn.pixel(vec2(0.0, 200.0)).y
-  expect drawn.labels()
-    .any(label => label.text == "Roses" and (label.number("y") < top) == is_above)
-}
-
 test "when the colours run out, stakes that are side by side still differ" {
   field = Field.read("stake: 0,0\nrope: 1\npaddock: 0,0 {each(6, 8, 9, 10)},0 10,8 0,8")
   places = Plan.new(field, 99).places
