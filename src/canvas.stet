@@ -2,11 +2,10 @@
 import markup
 import vectors { vec2 }
 import ./field { Field }
-import ./geometry { Spot }
+import ./geometry { Spot, nearest_between }
 import ./outline { Outline }
 import ./survey { Survey }
 import ./tether { Move }
-import ./view { nearest_between }
 import ./walk
 
 // The page's layout, in pixels.

@@ -1,7 +1,6 @@
 // The walk or a plan, set to time. Times are shares of the whole film, from 0 to 1.
 import math { tau }
-import vectors { vec2 }
-import ./geometry { Point, Sense, Spot }
+import ./geometry { Point, Sense, Spot, signed_angle }
 import ./tether { Catch, Move }
 import ./walk { Lap }
 
@@ -36,14 +35,12 @@ const walking_share = 0.9
 const degrees_between_frames = 5.0
 const most_frames_a_second = 60.0
 
-fn angle_between(a: Spot, b: Spot) -> F64 { a.cross(b).atan2(a.dot(b)) }
-
 // How far the rope has turned by the time that it gets to a pivot.
 data Winding { pivot: Point, heading: Spot?, turns: F64 }
 
 fn Winding.on_to(self, corner: Point) -> Winding {
   heading = @pivot.to(corner).vector()
-  bend = if @heading is some(before) { angle_between(before, heading).abs() } else { 0.0 }
+  bend = if @heading is some(before) { signed_angle(before, heading).abs() } else { 0.0 }
   Winding { pivot: corner, heading, turns: @turns + bend / tau }
 }
 
@@ -65,7 +62,7 @@ fn natural_seconds(lap: Lap, scale: F64) -> List<F64> {
       }
       :moved(move) => {
         speed = if move.is_grazing { grazing_speed } else { returning_speed }
-        distance(move) * scale / (speed * (1.0 + last.turns))
+        move.distance() * scale / (speed * (1.0 + last.turns))
       }
     })
   }
@@ -73,35 +70,17 @@ fn natural_seconds(lap: Lap, scale: F64) -> List<F64> {
   seconds
 }
 
-pub fn distance(move: Move) -> F64 {
-  match move.rim {
-    :arc => angle_between(move.from, move.to).abs() * move.to.length()
-    :wall => (move.to - move.from).length()
-  }
-}
-
-// Where the goat is part of the way through a move.
-pub fn spot_during(move: Move, share: F64) -> Spot {
-  if move.rim is :wall { return move.from.mix(move.to, share) }
-  angle = angle_between(move.from, move.to) * share
-  move.from * angle.cos() + vec2(-move.from.y, move.from.x) * angle.sin()
-}
-
 fn Film.now(self) -> Frame { @frames[@frames.size - 1] }
 
 fn Film.add_move(edit self, move: Move, duration: F64) {
   (start, first_frame) = (@now().time, @frames.size - 1)
-  degrees = if move.rim is :arc {
-    angle_between(move.from, move.to).abs().to_degrees()
-  } else {
-    0.0
-  }
+  degrees = if move.rim is :arc { signed_angle(move.from, move.to).abs().to_degrees() } else { 0.0 }
 
   wanted = min(degrees / degrees_between_frames, duration * @seconds * most_frames_a_second)
   count = wanted.ceil().to_int_clamped(1, 90)
   for i in 1..=count {
     share = F64(i) / F64(count)
-    goat = move.pivot.spot() + spot_during(move, share)
+    goat = move.pivot.spot() + move.spot_at(share)
     @frames.push(Frame { time: start + duration * share, pivot: move.pivot, goat })
   }
 

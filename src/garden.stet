@@ -1,11 +1,11 @@
 // How far the beds are around the obstacles, and what rope spares them.
 import vectors { vec2 }
 import ./field { Field }
-import ./geometry { Point, Spot }
+import ./geometry { Point, Spot, nearest_between }
 import ./metres { Length, Step, centimetre }
 import ./outline { Outline }
 import ./routes { Routes, is_route, no_route_is_shorter, route_length }
-import ./view { Slice, View, nearest_between, tolerance }
+import ./view { Slice, View, tolerance }
 import ./yard { Anchor, Yard }
 
 // The shortest way from the stake to a bed: a route, and then a straight stretch to `end`. Its

@@ -10,7 +10,7 @@ type Difference = Int where -2 * max_coordinate <= it <= 2 * max_coordinate
 
 pub data Point { x: Coordinate, y: Coordinate }
 
-// The step from one point to another. It also serves as a direction.
+// How far east and north one point is from another. It also serves as a direction.
 pub data Offset { x: Difference, y: Difference }
 
 // A place that may be off the grid, such as where the goat stands. It's in millimetres too.
@@ -32,6 +32,16 @@ pub fn Offset.cross(self, other: Offset) -> Int { @x * other.y - @y * other.x }
 pub fn Offset.dot(self, other: Offset) -> Int { @x * other.x + @y * other.y }
 
 pub fn Offset.is_same_way(self, other: Offset) -> Bool { @cross(other) == 0 and @dot(other) > 0 }
+
+// The spot between `from` and `to` that's nearest to the origin.
+pub fn nearest_between(from: Spot, to: Spot) -> Spot {
+  along = to - from
+  if along.length_squared() == 0.0 { return from }
+  from + along * (-from.dot(along) / along.length_squared()).clamp(0.0, 1.0)
+}
+
+// The short way round from `a` to `b`, in radians. It's positive if that's anticlockwise.
+pub fn signed_angle(a: Spot, b: Spot) -> F64 { a.cross(b).atan2(a.dot(b)) }
 
 // Lengths of rope are whole micrometres, so that rounding stays small over many corners.
 pub type Micrometres = Int where 0 <= it <= 3000 * max_coordinate

@@ -80,8 +80,8 @@ fn all_places(field: Field, paddock: Paddock, step: Step) -> List<Place> {
 
 // The lowest is best: the most fresh grass, and then the nearest, westernmost and southernmost.
 fn Place.rank(self, previous: Point) -> (Int, Int, Int, Int) {
-  step = previous.to(@stake.at)
-  (-@fresh.size, step.dot(step), @stake.at.x, @stake.at.y)
+  apart = previous.to(@stake.at)
+  (-@fresh.size, apart.dot(apart), @stake.at.x, @stake.at.y)
 }
 
 // Whether `after` is the place `before`, with some of its grass gone.

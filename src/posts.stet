@@ -1,8 +1,7 @@
 // Where posts touch other obstacles. A post's polygon falls a little short of its circle, so it
 // needs a corner at each such place, or the goat would slip through.
-import ./geometry { Coordinate, Point, Spot }
+import ./geometry { Coordinate, Point, Spot, nearest_between }
 import ./outline { Circle, Edge, Outline }
-import ./view { nearest_between }
 
 // The nearest point of the grid that passes a test, within 2 mm each way.
 fn point_near(spot: Spot, passes: fn(Point) -> Bool) -> Point? {

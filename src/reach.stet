@@ -1,6 +1,5 @@
 // The ground that the goat can reach from one of a plan's stakes, in the paddock or out of it.
 import ./catches { Swing }
-import ./film
 import ./geometry { Coordinate, Point, Spot }
 import ./plan { Place }
 import ./tether { Move }
@@ -31,29 +30,27 @@ fn points_round(spot: Spot) -> List<Point> {
 }
 
 // In micrometres. It's more than the distance from a spot to any of the points round it.
-const to_spare = 2000
+const grid_slack = 2000
 
-// Whether another way takes the goat to this part of an arc with rope to spare.
+// Whether another way takes the goat to this part of an arc with rope left over.
 fn Reach.goes_past(self, arc: Move, share: F64, yard: Yard) -> Bool {
-  points_round(arc.pivot.spot() + film.spot_during(arc, share)).any(point => {
-    @swings.any(swing => Swing { ..swing, free: swing.free - to_spare }.touches(point, yard))
+  points_round(arc.pivot.spot() + arc.spot_at(share)).any(point => {
+    @swings.any(swing => Swing { ..swing, free: swing.free - grid_slack }.touches(point, yard))
   })
 }
 
-// The arcs at the very edge of the ground, cut to the nearest `step` millimetres along them.
-pub fn Reach.edge(self, step: F64, yard: Yard) -> List<Move> {
+// The arcs at the very edge of the ground, cut to the nearest `precision` millimetres along them.
+pub fn Reach.edge(self, precision: F64, yard: Yard) -> List<Move> {
   var parts = List<Move>()
   for arc in @slices.filter(slice => slice.rim is :arc) {
-    count = (film.distance(arc) / step).ceil().to_int() else panic("an arc fits on the map")
+    count = (arc.distance() / precision).ceil().to_int() else panic("an arc fits on the map")
     var was_edge = false
     for i in 0..count {
       (start, end) = (F64(i) / F64(count), F64(i + 1) / F64(count))
       is_edge = not @goes_past(arc, (start + end) / 2.0, yard)
-      if is_edge and not was_edge {
-        parts.push(Move { ..arc, from: film.spot_during(arc, start) })
-      }
+      if is_edge and not was_edge { parts.push(Move { ..arc, from: arc.spot_at(start) }) }
 
-      if is_edge { parts[parts.size - 1].to = film.spot_during(arc, end) }
+      if is_edge { parts[parts.size - 1].to = arc.spot_at(end) }
       was_edge = is_edge
     }
   }

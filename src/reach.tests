@@ -1,22 +1,21 @@
 import ./model { World }
 
 // In millimetres.
-const step = 40.0
+const precision = 40.0
 
 fn check_edge(world: World) {
   (field, stops) = (world.field, world.stops())
   reach = Reach.new(Place { stake: field.stake, rope: field.rope, fresh: [] }, field.yard)
-  edge = reach.edge(step, field.yard)
+  edge = reach.edge(precision, field.yard)
   for part in edge {
-    spot = part.pivot.spot() + film.spot_during(part, 0.3)
-    expect world.distance_by(stops, spot) > F64(field.rope) - step
+    spot = part.pivot.spot() + part.spot_at(0.3)
+    expect world.distance_by(stops, spot) > F64(field.rope) - precision
   }
 
-  for arc in reach.slices.filter(slice => slice.rim is :arc and film.distance(slice) > 4.0 * step) {
-    spots = List.filled_by(
-      9,
-      i => film.spot_during(arc, 0.5 + F64(i - 4) / 4.0 * step / film.distance(arc)),
-    )
+  for arc in reach.slices.filter(
+    slice => slice.rim is :arc and slice.distance() > 4.0 * precision
+  ) {
+    spots = List.filled_by(9, i => arc.spot_at(0.5 + F64(i - 4) / 4.0 * precision / arc.distance()))
     if spots.any(
       spot => world.distance_by(stops, arc.pivot.spot() + spot) < F64(field.rope) - 0.1
     ) {

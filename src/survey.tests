@@ -6,8 +6,8 @@ import ./plan_picture
 import ./report
 import ./routes { Routes }
 
-// Millimetres to a step of the grid.
-table Scale | step: Int {
+// The grid's unit, in millimetres.
+table Scale | unit: Int {
   tiny      | 1
   usual     | 1000
   huge      | 100_000_000
@@ -18,8 +18,8 @@ table Scale | step: Int {
 fn nudged_points(edit rng: random.Rng, scale: Scale, count: Size) -> Text {
   var points = List<Text>()
   for _ in 0..count {
-    x = (rng.below(9) - 4) * 2 * scale.step + rng.below(3) - 1
-    y = (rng.below(9) - 4) * 2 * scale.step + rng.below(3) - 1
+    x = (rng.below(9) - 4) * 2 * scale.unit + rng.below(3) - 1
+    y = (rng.below(9) - 4) * 2 * scale.unit + rng.below(3) - 1
     points.push("{metres.show(x)},{metres.show(y)}")
   }
 
@@ -29,7 +29,7 @@ fn nudged_points(edit rng: random.Rng, scale: Scale, count: Size) -> Text {
 fn nudged_field(seed: u32, scale: Scale) -> Field {
   var rng = random.new(seed)
   loop {
-    var text = "rope: {metres.show((1 + rng.below(10)) * scale.step)}\n"
+    var text = "rope: {metres.show((1 + rng.below(10)) * scale.unit)}\n"
     text.add("stake: {nudged_points(edit rng, scale, 1)}\n")
     text.add("bed: {nudged_points(edit rng, scale, 3)}\n")
     for _ in 0..rng.below(5) { text.add("building: {nudged_points(edit rng, scale, 3)}\n") }
@@ -76,7 +76,7 @@ test "at any scale, each planned stake is safe and gets to the grass that it cou
 ) {
   paddock = Field.read("stake: 0,0\nrope: 1\npaddock: -3,-3 3,-3 3,3 -3,3").paddock
   plan =
-    Plan.new(Field { ..nudged_field(seed, scale), paddock, rope: max(3000, 9 * scale.step) }, 3)
+    Plan.new(Field { ..nudged_field(seed, scale), paddock, rope: max(3000, 9 * scale.unit) }, 3)
   svg = plan_picture.draw(plan)
   expect not svg.contains("NaN") and not svg.contains("Infinity")
   for place in plan.places {

@@ -1,6 +1,7 @@
 // The rope, the corners that it's caught on and the goat at its end, with a log of all that they
 // do. The report and the animation are both made from that log.
-import ./geometry { Micrometres, Point, Spot, squared_micrometres }
+import vectors { vec2 }
+import ./geometry { Micrometres, Point, Spot, signed_angle, squared_micrometres }
 import ./metres { Length }
 import ./view { Rim, tolerance }
 import ./yard { Anchor, Corner, Yard }
@@ -10,6 +11,21 @@ pub data Catch { corner: Corner, span: Micrometres }
 
 // The goat goes along an arc about the pivot, or straight. `from` and `to` are measured from there.
 pub data Move { pivot: Point, from: Spot, to: Spot, rim: Rim, is_grazing: Bool }
+
+// How far the goat goes, in millimetres.
+pub fn Move.distance(self) -> F64 {
+  match @rim {
+    :arc => signed_angle(@from, @to).abs() * @to.length()
+    :wall => (@to - @from).length()
+  }
+}
+
+// Where the goat is when it has gone this share of the way, measured from the pivot.
+pub fn Move.spot_at(self, share: F64) -> Spot {
+  if @rim is :wall { return @from.mix(@to, share) }
+  angle = signed_angle(@from, @to) * share
+  @from * angle.cos() + vec2(-@from.y, @from.x) * angle.sin()
+}
 
 pub type Event = caught(Catch) | released(Catch) | moved(Move)
 

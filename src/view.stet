@@ -1,7 +1,7 @@
 // The ground that a straight rope covers as it swings about one pivot. Which walls are in the way
 // is decided exactly, and only where the rope meets them is worked out in floats.
 import vectors { vec2 }
-import ./geometry { Offset, Point, Sector, Spot }
+import ./geometry { Offset, Point, Sector, Spot, nearest_between }
 import ./yard { Yard }
 
 // How close two spots are to count as one, in millimetres.
@@ -36,13 +36,6 @@ fn Face.is_in(self, sector: Sector) -> Bool {
 // Positive behind the wall's line, and negative on the pivot's side.
 fn Face.depth_of(self, spot: Spot) -> F64 {
   (@right.vector() - @left.vector()).cross(spot) + F64(@left.cross(@right))
-}
-
-// The spot between `from` and `to` that's nearest to the origin.
-pub fn nearest_between(from: Spot, to: Spot) -> Spot {
-  along = to - from
-  if along.length_squared() == 0.0 { return from }
-  from + along * (-from.dot(along) / along.length_squared()).clamp(0.0, 1.0)
 }
 
 // The walls that may be in the way, nearest first.

@@ -27,10 +27,10 @@ data Purpose { is_shortest: Bool, is_winding: Bool }
 data Visit { turn: Turn, purpose: Purpose }
 
 // What doesn't change during a lap.
-data Plan { yard: read Yard, shortest: read Map<Point, List<Turn>>, sense: Sense }
+data Walker { yard: read Yard, shortest: read Map<Point, List<Turn>>, sense: Sense }
 
 // The corners to go round during a swing, in the order that the rope meets them.
-fn Plan.visits(self, swing: Swing, purpose: Purpose, winding: Turn?) -> List<Visit> {
+fn Walker.visits(self, swing: Swing, purpose: Purpose, winding: Turn?) -> List<Visit> {
   var visits = List<Visit>()
   if purpose.is_shortest and @shortest.get(swing.pivot.at) is some(turns) {
     for turn in turns {
@@ -51,7 +51,7 @@ fn Plan.visits(self, swing: Swing, purpose: Purpose, winding: Turn?) -> List<Vis
 }
 
 // Takes the goat along the rope's line, unless it's there already.
-fn step_to(edit tether: Tether, to: Spot) {
+fn slide_to(edit tether: Tether, to: Spot) {
   claim tether.held == old tether.held
 
   distance = (tether.pivot().at.spot() + to - tether.goat).length()
@@ -60,7 +60,7 @@ fn step_to(edit tether: Tether, to: Spot) {
 
 // Swings the rope across a sector and round the corners on the way. Returns the ground that it
 // swung over, and sets `limit` if the winding ends here or further on.
-fn Plan.sweep(
+fn Walker.sweep(
   self,
   edit tether: Tether,
   sector: Sector,
@@ -90,7 +90,7 @@ fn Plan.sweep(
       done += 1
     }
 
-    step_to(edit tether, slice.from)
+    slide_to(edit tether, slice.from)
     tether.move_to(slice.to, slice.rim, is_grazing)
   }
 
@@ -103,26 +103,26 @@ fn Plan.sweep(
 }
 
 // Catches the rope on a corner that it's in line with, grazes beyond it, and unwinds again.
-fn Plan.go_round(self, edit tether: Tether, visit: Visit, edit limit: Limit?) {
+fn Walker.go_round(self, edit tether: Tether, visit: Visit, edit limit: Limit?) {
   claim tether.held == old tether.held
 
   to_corner = visit.turn.bend.from.vector()
   if (tether.goat - tether.pivot().at.spot()).length() < to_corner.length() {
-    step_to(edit tether, to_corner)
+    slide_to(edit tether, to_corner)
   }
 
   // allow(slow-guard): the check that the span is clear is meant to run at every catch.
   tether.catch_on(visit.turn.corner, @yard)
   ground = @sweep(edit tether, visit.turn.bend, visit.purpose, edit limit)
   for slice in reverse ground.slices {
-    step_to(edit tether, slice.to)
+    slide_to(edit tether, slice.to)
     tether.move_to(slice.from, slice.rim, is_grazing: false)
   }
 
   tether.release()
 }
 
-fn Plan.lap(self, field: Field, start: Spot) -> Lap {
+fn Walker.lap(self, field: Field, start: Spot) -> Lap {
   claim result.is_for(field)
 
   var tether = Tether.new(field.stake, field.rope, start), limit: Limit? = none
@@ -136,9 +136,9 @@ pub fn laps(field: Field) -> [Lap; 2] {
   claim every lap in result { lap.is_for(field) }
 
   shortest = catches.shortest_catches(field)
-  outward = Plan { yard: field.yard, shortest, sense: :anticlockwise }
+  outward = Walker { yard: field.yard, shortest, sense: :anticlockwise }
   first = outward.lap(field, field.stake.at.spot())
-  second = Plan { ..outward, sense: :clockwise }.lap(field, first.tether.goat)
+  second = Walker { ..outward, sense: :clockwise }.lap(field, first.tether.goat)
   [first, second]
 }
 
