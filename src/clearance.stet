@@ -5,7 +5,7 @@ import ./field { Field }
 import ./garden { Advice, last_stretch, reaches, straight_distance }
 import ./metres { Step }
 import ./routes { is_joined, is_route, route_length, span_length }
-import ./survey { has_5_mm_to_spare, spares_the_beds }
+import ./safety { has_5_mm_to_spare, too_near }
 import ./yard { Anchor, Yard }
 
 // For each of the yard's corners, the micrometres to the nearest bed, or none if there's no way.
@@ -116,23 +116,17 @@ proof fn beats_routes(
   }
 }
 
-proof fn shorter_rope_is_safe(
-  millimetres: Int,
-  distance: Size?,
-  clearance: Clearance,
-  field: Field,
-) {
+proof fn shorter_rope_is_safe(rope: Int, distance: Size?, clearance: Clearance, field: Field) {
   require clearance.is_for(field), beats_stretches(distance, field.stake, field)
   require beats_corners(distance, field.stake, clearance.distances, field.yard)
   require every bed in field.beds { not bed.outline.surrounds(field.stake.at) }
-  claim is_at_most(distance, (millimetres + 5) * 1000 - 1)
-    or (spares_the_beds(millimetres, field) and has_5_mm_to_spare(millimetres, field))
+  claim is_at_most(distance, too_near(rope)) or has_5_mm_to_spare(rope, field)
 
   prove every route: List<Anchor> {
     if is_route(route, field.yard, field.stake) {
       every bed in field.beds {
-        if reaches((millimetres + 5) * 1000 - 1, route, bed.outline, field) {
-          is_at_most(distance, (millimetres + 5) * 1000 - 1)
+        if reaches(too_near(rope), route, bed.outline, field) {
+          is_at_most(distance, too_near(rope))
         }
       }
     }
@@ -147,8 +141,7 @@ pub fn Clearance.advice(self, stake: Anchor, field: Field, step: Step) -> Advice
   claim if result is :rope(suggested) { suggested % step == 0 }
   claim every rope: Int {
     if result is :any_rope or (result is :rope(suggested) and rope <= suggested) {
-      spares_the_beds(rope, Field { ..field, stake })
-        and has_5_mm_to_spare(rope, Field { ..field, stake })
+      has_5_mm_to_spare(rope, Field { ..field, stake })
     }
   }
 
@@ -156,10 +149,7 @@ pub fn Clearance.advice(self, stake: Anchor, field: Field, step: Step) -> Advice
   round_corners = by_corners(stake, none, @distances, field.yard)
   shortest = by_stretches(stake, round_corners, field)
   prove every rope: Int {
-    if not is_at_most(shortest, (rope + 5) * 1000 - 1) {
-      spares_the_beds(rope, Field { ..field, stake })
-        and has_5_mm_to_spare(rope, Field { ..field, stake })
-    }
+    is_at_most(shortest, too_near(rope)) or has_5_mm_to_spare(rope, Field { ..field, stake })
   } by {
     shorter_rope_is_safe(rope, shortest, self, Field { ..field, stake })
   }

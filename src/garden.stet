@@ -202,13 +202,15 @@ pub fn is_safe(to_beds: [Way?], rope: Length) -> Bool {
 // `rope` holds millimetres.
 pub type Advice = rope(Int) | any_rope | move_the_stake
 
-// Finds the most whole centimetres that leave at least 5 mm to spare, which is far more than the
-// rounding in a way's length, and rounds that down to whole steps. `shortest` is the micrometres to
-// the nearest bed.
+// This is far more than the rounding in a way's length.
+const millimetres_to_spare = 5
+
+// The most whole steps that leave enough to spare. `shortest` is the micrometres to the nearest
+// bed.
 pub fn advice_at(shortest: Size?, step: Step) -> Advice {
   length = shortest else return :any_rope
-  stepless = (length - 5000) / 10_000 * 10
-  if stepless < step { :move_the_stake } else { :rope(stepless - stepless % step) }
+  longest = length / 1000 - millimetres_to_spare
+  if longest < step { :move_the_stake } else { :rope(longest - longest % step) }
 }
 
 spec fn is_nearer(way: Way?, millimetres: Int) -> Bool {
@@ -216,13 +218,11 @@ spec fn is_nearer(way: Way?, millimetres: Int) -> Bool {
 }
 
 pub fn advice(to_beds: [Way?], step: Step = centimetre) -> Advice {
-  // The suggested rope is shorter than the way to any bed, and a step more would be too long.
+  // The suggested rope leaves 5 mm to spare, and a step more wouldn't.
   claim if result is :rope(millimetres) {
     millimetres > 0
       and millimetres % step == 0
-      and every way in to_beds {
-        if way is some(found) { millimetres * 1000 < found.length }
-      }
+      and every way in to_beds { not is_nearer(way, millimetres + 5) }
       and any way in to_beds { is_nearer(way, millimetres + step + 5) }
   }
 
@@ -230,11 +230,6 @@ pub fn advice(to_beds: [Way?], step: Step = centimetre) -> Advice {
   claim if to_beds.any(way => is_nearer(way, step + 5)) { result is :move_the_stake }
   claim if result is :move_the_stake {
     any way in to_beds { is_nearer(way, step + 5) }
-  }
-
-  // Whatever the step, it leaves 5 mm to spare.
-  claim if result is :rope(millimetres) {
-    every way in to_beds { not is_nearer(way, millimetres + 5) }
   }
 
   var shortest: Size? = none

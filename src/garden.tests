@@ -78,9 +78,9 @@ test "the stake has to move if a single step is too long, or if it had to anyway
   expect advice_in_steps("0.014", each(10, 1000)) == :move_the_stake
 }
 
-// Goes along the tether knot by knot, until one is past the stepless suggestion.
+// Goes along the tether knot by knot, until one is past the most whole centimetres that leave 5 mm.
 fn model_advice(shortest: Size, step: Step) -> Advice {
-  :rope(usual) = advice_at(shortest, centimetre) else return :move_the_stake
+  usual = (shortest - 5000) / 10_000 * 10
   var best = 0, knot: Int = step
   while knot <= usual {
     best = knot

@@ -6,7 +6,7 @@ import ./field { Field }
 import ./geometry { Point }
 import ./metres { Length, Step, centimetre }
 import ./paddock { Paddock, Square, is_accepted }
-import ./survey { has_5_mm_to_spare, spares_the_beds }
+import ./safety { has_5_mm_to_spare }
 import ./yard { Anchor, Yard }
 
 // `fresh` is the squares that the goat grazes from here, and from no earlier stake.
@@ -18,7 +18,6 @@ spec fn is_allowed(stake: Anchor, rope: Int, field: Field, step: Step) -> Bool {
   is_accepted(stake, field)
     and rope <= field.rope
     and (rope == field.rope or rope % step == 0)
-    and spares_the_beds(rope, Field { ..field, stake })
     and has_5_mm_to_spare(rope, Field { ..field, stake })
 }
 

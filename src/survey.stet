@@ -1,10 +1,10 @@
 // All that's worked out about a field, for the report and the picture to show.
 import ./area
 import ./field { Field }
-import ./garden { Advice, Way, is_shortest, reaches }
+import ./garden { Advice, Way, is_shortest }
 import ./metres { Length, Step, centimetre }
+import ./safety { has_5_mm_to_spare, spares_the_beds }
 import ./walk { Lap }
-import ./yard { Anchor }
 
 pub type Survey {
   pub readonly field: Field,
@@ -26,22 +26,6 @@ pub fn Survey.new(take field: Field, step: Step = centimetre) -> Survey {
   Survey { field, step, laps, square_metres, ways }
 }
 
-// Whether a rope of this length falls short of every bed, by every route around the obstacles.
-pub spec fn spares_the_beds(millimetres: Int, field: Field) -> Bool {
-  every bed in field.beds {
-    every route: List<Anchor> { not reaches(millimetres * 1000, route, bed.outline, field) }
-  }
-}
-
-// Whether every way to every bed is at least 5 mm longer than the rope.
-pub spec fn has_5_mm_to_spare(millimetres: Int, field: Field) -> Bool {
-  every bed in field.beds {
-    every route: List<Anchor> {
-      not reaches((millimetres + 5) * 1000 - 1, route, bed.outline, field)
-    }
-  }
-}
-
 pub fn Survey.is_safe(self) -> Bool {
   claim result == spares_the_beds(@field.rope, @field)
 
@@ -52,13 +36,11 @@ pub fn Survey.advice(self) -> Advice {
   claim match result {
     :rope(millimetres) => millimetres > 0
       and millimetres % @step == 0
-      and spares_the_beds(millimetres, @field)
+      and has_5_mm_to_spare(millimetres, @field)
       and not spares_the_beds(millimetres + @step + 5, @field)
     :any_rope => every millimetres: Length { spares_the_beds(millimetres, @field) }
     :move_the_stake => not spares_the_beds(@step + 5, @field)
   }
-
-  claim if result is :rope(millimetres) { has_5_mm_to_spare(millimetres, @field) }
 
   garden.advice(@ways, @step)
 }

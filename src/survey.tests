@@ -5,6 +5,7 @@ import ./plan { Plan }
 import ./plan_picture
 import ./report
 import ./routes { Routes }
+import ./yard { Anchor }
 
 // The grid's unit, in millimetres.
 table Scale | unit: Int {
