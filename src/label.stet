@@ -1,7 +1,8 @@
 // The words on a map, and the room that they take. All of this is in pixels.
 import vectors { vec2 }
-import ./canvas { Box, Canvas, Line, pair, text_at }
+import ./canvas { Canvas, pair, text_at }
 import ./geometry { Spot }
+import ./plane { Box, Line }
 
 // If it has a `target` on its shape, a thin line joins it to that.
 pub data Label { middle: Spot, half_size: Spot, words: Text, target: Spot? = none }

@@ -1,9 +1,10 @@
 // Where each label goes, to be read easily and to name just one thing. All of this is in pixels.
 import vectors { vec2 }
-import ./canvas { Box, Canvas, Line, fits_in }
+import ./canvas { Canvas, fits_in }
 import ./field { Field }
 import ./geometry { Spot }
 import ./label { Label }
+import ./plane { Box, Line }
 import ./shape { Shape }
 
 // Labels are added one at a time, and each has to make do with the room that's left.

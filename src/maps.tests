@@ -9,6 +9,7 @@ import ./picture
 import ./plan { Plan }
 import ./plan_picture
 import ./reach { Reach }
+import ./region { Region }
 import ./report
 import ./survey { Survey }
 import ./viewer { Element, Svg }
@@ -41,15 +42,14 @@ fn Drawn.read(field: Field, source: Str, report: Str, canvas: Canvas) -> Drawn {
 pub fn Drawn.of_walk(field: Field, seconds: F64? = none) -> Drawn {
   survey = Survey.new(field)
   words = report.write(survey, lists_corners: false)
-  Drawn.read(field, picture.draw(survey, seconds), words, Canvas.new(survey))
+  Drawn.read(field, picture.draw(survey, seconds), words, Canvas.new(Region.of_walk(survey)))
 }
 
 // None if the plan has no stakes, and so nothing to play.
 pub fn Drawn.of_plan(plan: Plan) -> Drawn? {
   if plan.places.is_empty() { return none }
-  grazing = plan.places.flat_map(place => Reach.new(place, plan.field.yard).slices)
-  fence = plan.paddock.outline.bounds
-  canvas = Canvas.around(grazing, plan.field, also: [fence.low.spot(), fence.high.spot()])
+  reaches = plan.places.map(place => Reach.new(place, plan.field.yard))
+  canvas = Canvas.new(Region.of_plan(plan, reaches))
   Drawn.read(plan.field, plan_picture.draw(plan), report.write_plan(plan), canvas)
 }
 

@@ -1,13 +1,15 @@
 // The SVG: a heading, the map of the field, a gauge of the rope and a key.
 import vectors { vec2 }
 import ./animation
-import ./canvas { Box, Canvas, Line, escaped, margin, number, pair, text_at, width }
+import ./canvas { Canvas, escaped, margin, number, pair, text_at, width }
 import ./film { Film }
 import ./garden
 import ./geometry { Sense, Spot }
 import ./label { Label }
 import ./layout { Layout }
 import ./metres
+import ./plane { Box, Line }
+import ./region { Region }
 import ./report
 import ./survey { Survey }
 import ./yard { Yard }
@@ -149,7 +151,7 @@ fn key(top: F64) -> Text {
 
 // With no `seconds`, the goat goes at its own pace.
 pub fn draw(survey: Survey, seconds: F64? = none) -> Text {
-  canvas = Canvas.new(survey)
+  canvas = Canvas.new(Region.of_walk(survey))
   film = Film.new(survey.laps, canvas.scale, seconds)
   height = canvas.map_bottom() + footer_height
   map = canvas.map_place()

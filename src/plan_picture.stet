@@ -2,7 +2,7 @@
 // are pale, since it's meant to be printed.
 import vectors { vec2 }
 import ./animation { shown_from }
-import ./canvas { Box, Canvas, escaped, map_width, margin, pair, text_at, width }
+import ./canvas { Canvas, escaped, map_width, margin, pair, text_at, width }
 import ./film { Schedule }
 import ./geometry { Spot }
 import ./label { Label }
@@ -10,7 +10,9 @@ import ./layout { Layout }
 import ./metres
 import ./picture { ScaleBar, art }
 import ./plan { Place, Plan }
+import ./plane { Box }
 import ./reach { Reach }
+import ./region { Region }
 import ./report
 
 table Colour | ground: Str | ink: Str {
@@ -57,9 +59,7 @@ data Sheet {
 
 fn Sheet.new(plan: Plan, seconds: F64?) -> Sheet {
   reaches = plan.places.map(place => Reach.new(place, plan.field.yard))
-  fence = Box.of(plan.paddock.outline)
-  grazing = reaches.flat_map(reach => reach.slices)
-  canvas = Canvas.around(grazing, plan.field, also: [fence.low, fence.high])
+  canvas = Canvas.new(Region.of_plan(plan, reaches))
   schedule = Schedule.new(plan.places.size, seconds)
   Sheet { plan, reaches, colours: colours_for(plan.places), canvas, schedule }
 }

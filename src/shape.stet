@@ -1,8 +1,9 @@
 // A bed or an obstacle, as far as it's on the map. All of this is in pixels.
 import vectors { vec2 }
-import ./canvas { Box, Canvas, Line }
+import ./canvas { Canvas }
 import ./geometry { Spot }
 import ./outline { Outline }
+import ./plane { Box, Line }
 
 // `shown` is the parts of `sides` that are on the map, and `box` goes round all that's there.
 pub type Shape { sides: List<Line>, shown: List<Line>, pub readonly box: Box }

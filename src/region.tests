@@ -1,8 +1,6 @@
 import ./maps { Drawn, Kind }
 import ./model { World }
-import ./plan { Plan }
 import ./plan_picture
-import ./walk
 import ./viewer { deepest }
 
 test "all the grazed ground is on the map" (seed: u32) {
