@@ -1,9 +1,11 @@
 // The parts of the picture that move, as SMIL. Their plain attributes give the end of the film, so
 // a viewer that can't animate shows all the grazed grass.
 import vectors { vec2 }
-import ./canvas { Canvas, fits_in, map_width, margin, number, text_at }
+import ./canvas { Canvas, map_width, margin }
 import ./field { Field }
 import ./film { Film, Frame, Wrap }
+import ./lettering { roughly_fits }
+import ./svg { number, text_at }
 
 // A value, and the time that it's reached.
 type Key = (F64, Text)
@@ -33,11 +35,11 @@ pub fn grazed_slices(canvas: Canvas, film: Film) -> Text {
   var slices = ""
   for bite in film.bites {
     (move, frames) = (bite.move, film.frames[bite.first_frame..=bite.last_frame])
-    empty = canvas.unswept(move)
-    whole = canvas.swept(move, move.to)
+    empty = svg.unswept(canvas, move)
+    whole = svg.swept(canvas, move, move.to)
     var keys: List<Key> = [(0.0, empty), (frames[0].time, empty)]
     for frame in frames {
-      keys.push((frame.time, canvas.swept(move, frame.goat - move.pivot.spot())))
+      keys.push((frame.time, svg.swept(canvas, move, frame.goat - move.pivot.spot())))
     }
 
     keys.push((1.0, whole))
@@ -73,16 +75,16 @@ fn gauge(canvas: Canvas, film: Film) -> Text {
 
 // A wound span, on the map and on the gauge.
 fn wound_span(canvas: Canvas, field: Field, wrap: Wrap) -> Text {
-  corner = canvas.at(wrap.hold.corner.anchor.at.spot())
+  corner = svg.at(canvas, wrap.hold.corner.anchor.at.spot())
   pixels_each = gauge_width / F64(field.rope * 1000)
   left = gauge_left + F64(wrap.wound_before) * pixels_each
   width = F64(wrap.hold.span) * pixels_each
-  var span = "<polyline class=\"wound\" points=\"{canvas.at(wrap.from.spot())} {corner}\"/>\n"
+  var span = "<polyline class=\"wound\" points=\"{svg.at(canvas, wrap.from.spot())} {corner}\"/>\n"
   span.add("<circle class=\"catch\" transform=\"translate({corner})\" r=\"3\"/>\n")
   span.add(gauge_bar(canvas, "held", left, width))
 
   words = "to {field.yard.obstacles[wrap.hold.corner.obstacle].name}"
-  if fits_in(words, width) {
+  if roughly_fits(words, width) {
     span.add(text_at(vec2(left + width / 2.0, gauge_top(canvas) + 16.0), "span", words))
   }
 
@@ -90,7 +92,7 @@ fn wound_span(canvas: Canvas, field: Field, wrap: Wrap) -> Text {
 }
 
 fn free_end(canvas: Canvas, frame: Frame) -> Text {
-  "{canvas.at(frame.pivot.spot())} {canvas.at(frame.goat)}"
+  "{svg.at(canvas, frame.pivot.spot())} {svg.at(canvas, frame.goat)}"
 }
 
 // The goat is drawn facing east, and is mirrored while it goes west.
@@ -114,11 +116,11 @@ pub fn rope_and_goat(canvas: Canvas, film: Film, field: Field) -> Text {
 
   last = film.frames[film.frames.size - 1]
   ends = film.frames.map(frame => (frame.time, free_end(canvas, frame)))
-  places = film.frames.map(frame => (frame.time, canvas.at(frame.goat)))
+  places = film.frames.map(frame => (frame.time, svg.at(canvas, frame.goat)))
   """
     {gauge(canvas, film)}{spans.join("")}<polyline id="free-end" class="rope" points="{free_end(canvas, last)}">
     <animate attributeName="points" {timing(film.seconds, ends)}/></polyline>
-    <g transform="translate({canvas.at(last.goat)})">
+    <g transform="translate({svg.at(canvas, last.goat)})">
     <animateTransform attributeName="transform" type="translate" {timing(film.seconds, places)}/>
     <use href="#goat">
     <animateTransform attributeName="transform" type="scale" calcMode="discrete" {timing(film.seconds, facings(canvas, film))}/>

@@ -1,21 +1,17 @@
 // The words on a map, and the room that they take. All of this is in pixels.
 import vectors { vec2 }
-import ./canvas { Canvas, pair, text_at }
+import ./canvas { Canvas }
 import ./geometry { Spot }
+import ./lettering
 import ./plane { Box, Line }
+import ./svg { pair, text_at }
 
 // If it has a `target` on its shape, a thin line joins it to that.
 pub data Label { middle: Spot, half_size: Spot, words: Text, target: Spot? = none }
 
-// A generous guess, since a name in capitals or in Chinese is far wider than most.
-fn letter_width(letter: Char) -> F64 {
-  if letter is 'm' | 'w' | 'M' | 'W' or Int(letter) >= 0x1100 { return 13.0 }
-  if letter is 'a'..='z' | '0'..='9' | ' ' | '.' | ',' { 8.0 } else { 10.0 }
-}
-
 // Its size takes in the pale edge round its letters.
 pub fn Label.new(middle: Spot, words: Str) -> Label {
-  Label { middle, half_size: vec2(words.char_list().sum(letter_width) / 2.0 + 2.0, 8.0), words }
+  Label { middle, half_size: vec2(lettering.generous_width(words) / 2.0 + 2.0, 8.0), words }
 }
 
 pub fn Label.box(self) -> Box { Box { low: @middle, high: @middle }.grown(@half_size) }

@@ -1,9 +1,10 @@
 // Where each label goes, to be read easily and to name just one thing. All of this is in pixels.
 import vectors { vec2 }
-import ./canvas { Canvas, fits_in }
+import ./canvas { Canvas }
 import ./field { Field }
 import ./geometry { Spot }
 import ./label { Label }
+import ./lettering { roughly_fits }
 import ./plane { Box, Line }
 import ./shape { Shape }
 
@@ -203,7 +204,7 @@ pub fn Layout.name_obstacles(edit self) -> List<Label> {
   for i in 0..@field.yard.obstacles.size {
     (own, name) = (@field.beds.size + i, @field.yard.obstacles[i].name)
     shape = @shapes[own] else continue
-    fits = shape.box.extent().y > 24.0 and fits_in(name, shape.box.extent().x)
+    fits = shape.box.extent().y > 24.0 and roughly_fits(name, shape.box.extent().x)
     usual = Label.new(if fits { shape.box.centre() } else { below(shape.box) }, name)
     labels.push(@name(shape, own, usual) else continue)
   }

@@ -1,7 +1,7 @@
 // The SVG: a heading, the map of the field, a gauge of the rope and a key.
 import vectors { vec2 }
 import ./animation
-import ./canvas { Canvas, escaped, margin, number, pair, text_at, width }
+import ./canvas { Canvas, margin, width }
 import ./film { Film }
 import ./garden
 import ./geometry { Sense, Spot }
@@ -12,6 +12,7 @@ import ./plane { Box, Line }
 import ./region { Region }
 import ./report
 import ./survey { Survey }
+import ./svg { escaped, number, pair, text_at }
 import ./yard { Yard }
 
 // The styles, the patterns and the goat.
@@ -51,7 +52,7 @@ fn grazed_grass(canvas: Canvas, film: Film) -> Text {
 fn beds(canvas: Canvas, survey: Survey) -> Text {
   var all = "", in_reach = ""
   for i, bed in survey.field.beds {
-    polygon = "<polygon points=\"{canvas.points(bed.outline)}\"/>\n"
+    polygon = "<polygon points=\"{svg.points(canvas, bed.outline)}\"/>\n"
     all.add(polygon)
     if garden.is_in_reach(survey.ways[i], survey.field.rope) { in_reach.add(polygon) }
   }
@@ -68,7 +69,7 @@ fn beds(canvas: Canvas, survey: Survey) -> Text {
 pub fn obstacles(canvas: Canvas, yard: Yard) -> Text {
   yard.obstacles
     .map(obstacle => {
-      "<polygon class=\"{obstacle.kind}\" points=\"{canvas.points(obstacle.outline)}\"/>\n"
+      "<polygon class=\"{obstacle.kind}\" points=\"{svg.points(canvas, obstacle.outline)}\"/>\n"
     })
     .join("")
 }
@@ -77,7 +78,7 @@ pub fn obstacles(canvas: Canvas, yard: Yard) -> Text {
 fn nearest_way(canvas: Canvas, survey: Survey) -> Text {
   ways = survey.ways.filter_map(way => way)
   nearest = ways.min_by(way => way.length) else return ""
-  "<polyline class=\"way\" points=\"{nearest.spots().map(spot => canvas.at(spot)).join(" ")}\"/>\n"
+  "<polyline class=\"way\" points=\"{nearest.spots().map(spot => svg.at(canvas, spot)).join(" ")}\"/>\n"
 }
 
 // Labels keep clear of the stake and the flags, and of the goat and rope in the still picture.
@@ -108,7 +109,7 @@ fn flag(pixel: Spot, sense: Sense) -> Text {
 }
 
 fn stake(canvas: Canvas, survey: Survey) -> Text {
-  at = canvas.at(survey.field.stake.at.spot())
+  at = svg.at(canvas, survey.field.stake.at.spot())
   "<circle transform=\"translate({at})\" r=\"{stake_radius}\" fill=\"#3b3226\" stroke=\"#fffaf0\" stroke-width=\"2\"/>\n"
 }
 
@@ -154,7 +155,7 @@ pub fn draw(survey: Survey, seconds: F64? = none) -> Text {
   canvas = Canvas.new(Region.of_walk(survey))
   film = Film.new(survey.laps, canvas.scale, seconds)
   height = canvas.map_bottom() + footer_height
-  map = canvas.map_place()
+  map = svg.map_place(canvas)
   flags = survey.laps.map(lap => flag(canvas.pixel(lap.limit.goat), lap.sense)).join("")
   """
     <svg xmlns="http://www.w3.org/2000/svg" width="{width}" height="{height}" viewBox="0 0 {width} {height}">

@@ -2,7 +2,7 @@
 // are pale, since it's meant to be printed.
 import vectors { vec2 }
 import ./animation { shown_from }
-import ./canvas { Canvas, escaped, map_width, margin, pair, text_at, width }
+import ./canvas { Canvas, map_width, margin, width }
 import ./film { Schedule }
 import ./geometry { Spot }
 import ./label { Label }
@@ -14,6 +14,7 @@ import ./plane { Box }
 import ./reach { Reach }
 import ./region { Region }
 import ./report
+import ./svg { escaped, pair, text_at }
 
 table Colour | ground: Str | ink: Str {
   straw      | "#f5e08c"   | "#8a6d00"
@@ -77,7 +78,7 @@ fn Sheet.in_turn(self, part: fn(Size) -> Text) -> List<Text> {
 fn Sheet.ground(self) -> Text {
   layers = @in_turn(i => {
     slices =
-      @reaches[i].slices.map(move => "<path d=\"{@canvas.swept(move, move.to)}\"/>\n").join("")
+      @reaches[i].slices.map(move => "<path d=\"{svg.swept(@canvas, move, move.to)}\"/>\n").join("")
     paint = "fill=\"{@colours[i].ground}\" stroke=\"{@colours[i].ground}\""
     "<g id=\"ground-{i + 1}\" class=\"ground\" {paint}>\n{slices}</g>\n"
   })
@@ -89,7 +90,7 @@ fn Sheet.ground(self) -> Text {
 fn Sheet.rims(self) -> Text {
   rims = @in_turn(i => {
     edge = @reaches[i].edge(1.0 / @canvas.scale, @plan.field.yard)
-    arcs = edge.map(move => @canvas.rim(move)).join("")
+    arcs = edge.map(move => svg.rim(@canvas, move)).join("")
     "<path class=\"rim\" d=\"{arcs}\" fill=\"none\" stroke=\"{@colours[i].ink}\"/>\n"
   })
 
@@ -156,9 +157,9 @@ fn Sheet.list(self) -> Text {
 pub fn draw(plan: Plan, seconds: F64? = none) -> Text {
   sheet = Sheet.new(plan, seconds)
   (field, canvas) = (plan.field, sheet.canvas)
-  (height, map) = (sheet.row_middle(sheet.row_count()), canvas.map_place())
-  (paddock, total) = (canvas.points(plan.paddock.outline), report.plan_total(plan))
-  beds = field.beds.map(bed => "<polygon points=\"{canvas.points(bed.outline)}\"/>\n").join("")
+  (height, map) = (sheet.row_middle(sheet.row_count()), svg.map_place(canvas))
+  (paddock, total) = (svg.points(canvas, plan.paddock.outline), report.plan_total(plan))
+  beds = field.beds.map(bed => "<polygon points=\"{svg.points(canvas, bed.outline)}\"/>\n").join("")
   heading = text_at(vec2(margin, 43.0), "title", "Where to Move the Stake")
     + text_at(vec2(margin, 72.0), "summary", total)
   """

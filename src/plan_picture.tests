@@ -31,7 +31,8 @@ test "each stake's line runs along the edge of its ground" (seed: u32) {
   drawn = Drawn.of_plan(plan) else return
   for i, place in plan.places {
     edge = Reach.new(place, field.yard).edge(1.0 / drawn.canvas.scale, field.yard)
-    arcs = edge.flat_map(part => copy Value.read(drawn.canvas.swept(part, part.to)).numbers[2..])
+    arcs =
+      edge.flat_map(part => copy Value.read(svg.swept(drawn.canvas, part, part.to)).numbers[2..])
     expect drawn.svg.all("class", "rim")[i].value("d").numbers == arcs
   }
 }
@@ -48,7 +49,7 @@ test "the paddock, beds, obstacles and stakes are drawn where they are" (seed: u
     + field.beds.map(bed => bed.outline)
     + field.yard.obstacles.map(obstacle => obstacle.outline)
   expect polygons.map(polygon => polygon.get("points"))
-    == outlines.map(outline => drawn.canvas.points(outline))
+    == outlines.map(outline => svg.points(drawn.canvas, outline))
   for i, place in plan.places {
     expect is_near(drawn.stakes()[i], drawn.pixel(place.stake.at.spot()))
   }
