@@ -2,19 +2,20 @@
 // are pale, since it's meant to be printed.
 import vectors { vec2 }
 import ./animation { shown_from }
-import ./canvas { Canvas, map_width, margin, width }
+import ./canvas { Canvas, map_width, margin }
 import ./film { Schedule }
 import ./geometry { Spot }
 import ./label { Label }
 import ./layout { Layout }
 import ./metres
-import ./picture { ScaleBar, art }
+import ./page { Page }
 import ./plan { Place, Plan }
 import ./plane { Box }
 import ./reach { Reach }
 import ./region { Region }
 import ./report
-import ./svg { escaped, pair, text_at }
+import ./scale_bar { ScaleBar }
+import ./svg { pair, text_at }
 
 table Colour | ground: Str | ink: Str {
   straw      | "#f5e08c"   | "#8a6d00"
@@ -157,27 +158,24 @@ fn Sheet.list(self) -> Text {
 pub fn draw(plan: Plan, seconds: F64? = none) -> Text {
   sheet = Sheet.new(plan, seconds)
   (field, canvas) = (plan.field, sheet.canvas)
-  (height, map) = (sheet.row_middle(sheet.row_count()), svg.map_place(canvas))
   (paddock, total) = (svg.points(canvas, plan.paddock.outline), report.plan_total(plan))
-  beds = field.beds.map(bed => "<polygon points=\"{svg.points(canvas, bed.outline)}\"/>\n").join("")
-  heading = text_at(vec2(margin, 43.0), "title", "Where to Move the Stake")
-    + text_at(vec2(margin, 72.0), "summary", total)
-  """
-    <svg xmlns="http://www.w3.org/2000/svg" width="{width}" height="{height}" viewBox="0 0 {width} {height}">
-    <title>{escaped(total)}</title>
-    {art}{print_style}
-    <rect width="{width}" height="{height}" fill="#fff"/>
-    {heading}<clipPath id="map"><rect {map} rx="12"/></clipPath>
-    <g clip-path="url(#map)">
-    <rect {map} fill="#f6f6f0"/>
+  map = """
     <polygon points="{paddock}" fill="#9ccb84"/>
     {sheet.ground()}{sheet.rims()}
-    <g id="beds" fill="url(#flowers)" stroke="#3e2c20" stroke-width="1.5">
-    {beds}</g>
-    {picture.obstacles(canvas, field.yard)}
+    {page.beds(canvas, field.beds)}{page.obstacles(canvas, field.yard)}
     <polygon id="paddock" points="{paddock}" fill="none" stroke="#3b3226" stroke-width="2" stroke-dasharray="8 5"/>
-    {ScaleBar.new(canvas).svg("#3b3226")}{sheet.labels_and_stakes()}</g>
-    {sheet.key()}{sheet.list()}</svg>
-
+    {ScaleBar.new(canvas).svg("#3b3226")}{sheet.labels_and_stakes()}
     """
+  Page {
+    canvas,
+    height: sheet.row_middle(sheet.row_count()),
+    paper_colour: "#fff",
+    map_colour: "#f6f6f0",
+    title: total,
+    heading: "Where to Move the Stake",
+    summary: total,
+    style: "{print_style}\n",
+    map,
+    overlay: sheet.key() + sheet.list(),
+  }.svg()
 }
