@@ -6,27 +6,38 @@ import ./geometry { Spot }
 import ./label { Label }
 import ./lettering { roughly_fits }
 import ./plane { Box, Line }
-import ./shape { Shape }
+import ./scale_bar { ScaleBar }
+import ./shape { Shape, ShapeId }
 
 // Labels are added one at a time, and each has to make do with the room that's left.
 pub type Layout {
   field: read Field,
   canvas: Canvas,
-  shapes: List<Shape?>,  // Each bed, and then each obstacle. One that's off the map is none.
-  marks: List<Box>,      // What no label may cover, though a line may pass under it.
-  taken: List<Box>,      // The labels so far.
-  lines: List<Line>,     // Their lines, and any others that would strike through a label.
+  shapes: Map<ShapeId, Shape>,  // The beds and obstacles that are on the map.
+  stakes: List<Box>,  // Each stake's marker. They're among `marks` too.
+  marks: List<Box>,  // What no label may cover, though a line may pass under it.
+  taken: List<Box>,  // The scale bar, and the labels so far.
+  lines: List<Line>,  // The labels' lines, and any others that would strike through a label.
 }
 
 pub fn Layout.new(
   field: Field,
   canvas: Canvas,
-  take marks: List<Box>,
-  scale_bar: Box,
+  take stakes: List<Box>,
+  other_marks: [Box] = [],
   take lines: List<Line> = [],
 ) -> Layout {
-  shapes = field.outlines().map(outline => Shape.new(canvas, outline))
-  Layout { field, canvas, shapes, marks, taken: [scale_bar], lines }
+  var shapes = Map<ShapeId, Shape>()
+  for i, bed in field.beds {
+    shapes[:bed(i)] = Shape.new(:bed(i), canvas, bed.outline) else continue
+  }
+
+  for i, obstacle in field.yard.obstacles {
+    shapes[:obstacle(i)] = Shape.new(:obstacle(i), canvas, obstacle.outline) else continue
+  }
+
+  marks = stakes + other_marks
+  Layout { field, canvas, shapes, stakes, marks, taken: [ScaleBar.new(canvas).box()], lines }
 }
 
 fn Layout.is_in_way_of(self, line: Line) -> Bool {
@@ -47,28 +58,30 @@ fn Layout.keep(edit self, take label: Label) -> Label {
   label
 }
 
-// Whether any shape on the map passes the test, apart from `own`.
-fn Layout.any_other(self, own: Size?, passes: fn(Shape) -> Bool) -> Bool {
-  for i, shown in @shapes {
-    if own != i and shown is some(shape) and passes(shape) { return true }
-  }
-
-  false
+// Whether any shape on the map passes the test, apart from `own`. Few do, so that's asked first.
+fn Layout.any_other(self, own: Shape, passes: fn(Shape) -> Bool) -> Bool {
+  @shapes.any((id, shape) => passes(shape) and id != own.id)
 }
 
-// Whether the label's middle is well off every shape but `own`.
-fn Layout.has_free_middle(self, label: Label, own: Size?) -> Bool {
-  not @any_other(own, other => other.meets(Box.about(label.middle, 5.0)))
-}
+// A label seems to be on any shape that's this near its middle, each way.
+const on_gap = 5.0
+
+// It seems to be beside any that's this near its ends, or its top or bottom.
+const beside_gap = vec2(3.0, 10.0)
+
+fn seems_on(shape: Shape, label: Label) -> Bool { shape.meets(Box.about(label.middle, on_gap)) }
 
 // Whether the label is too far from every shape but `own` to seem to be beside it.
-fn Layout.stands_apart(self, label: Label, own: Size) -> Bool {
-  surroundings = label.box().grown(vec2(3.0, 10.0))
+fn Layout.stands_apart(self, label: Label, own: Shape) -> Bool {
+  surroundings = label.box().grown(beside_gap)
   not @any_other(own, other => other.meets(surroundings))
 }
 
 // From a shape's border to the middle of a label that's above or below it.
 const beside = vec2(0.0, 11.0)
+
+// A little more or less than an exact fit, so that rounding doesn't decide it.
+const slack = 1.0
 
 fn above(box: Box) -> Spot { vec2(box.centre().x, box.low.y) - beside }
 
@@ -80,25 +93,37 @@ fn from_centre_out(spots: [Spot], shape: Shape) -> List<Spot> {
 }
 
 fn is_on(shape: Shape, label: Label) -> Bool {
-  shape.has(label.middle) and not shape.border_meets(Box.about(label.middle, 0.5))
+  shape.has(label.middle) and not shape.border_meets(Box.about(label.middle, slack / 2.0))
 }
 
-// Beside the shape, or else on it, where it can't be taken to name another. Apart from the usual
-// place, these keep off the shape's border, so that they can't hide a small one.
-fn Layout.close_to(self, shape: Shape, own: Size, usual: Label) -> Label? {
+// Whether the label is on or beside the shape, and can't be taken to name another.
+fn Layout.plainly_names(self, label: Label, shape: Shape) -> Bool {
+  if is_on(shape, label) {
+    return not @any_other(shape, other => other.meets(label.box()))
+  }
+
+  shape.meets(Box.about(label.middle, beside.y + slack)) and @stands_apart(label, shape)
+}
+
+// Places for a label's middle, best first: beside the shape, and then on it.
+fn spots_close_to(shape: Shape) -> List<Spot> {
   by_border = shape.border_spots().flat_map(spot => [spot + beside, spot - beside])
   outside = from_centre_out([below(shape.box), above(shape.box)] + by_border, shape)
     .filter(spot => not shape.has(spot))
-  for i, middle in [usual.middle] + outside + from_centre_out(shape.inner_spots(), shape) {
-    label = usual.moved_to(middle, @canvas) else continue
-    if not @has_room_for(label) or (i > 0 and shape.border_meets(label.box())) { continue }
-    is_plain = if is_on(shape, label) {
-      not @any_other(own, other => other.meets(label.box()))
-    } else {
-      shape.meets(Box.about(label.middle, beside.y + 1.0)) and @stands_apart(label, own)
-    }
+  outside + from_centre_out(shape.inner_spots(), shape)
+}
 
-    if is_plain { return label }
+fn Layout.in_usual_place(self, shape: Shape, usual: Label) -> Label? {
+  label = try usual.moved_to(usual.middle, @canvas)
+  if @has_room_for(label) and @plainly_names(label, shape) { label } else { none }
+}
+
+// Unlike the usual place, these keep off the shape's border, so that they can't hide a small one.
+fn Layout.close_to(self, shape: Shape, usual: Label) -> Label? {
+  for middle in spots_close_to(shape) {
+    label = usual.moved_to(middle, @canvas) else continue
+    if not @has_room_for(label) or shape.border_meets(label.box()) { continue }
+    if @plainly_names(label, shape) { return label }
   }
 
   none
@@ -107,9 +132,9 @@ fn Layout.close_to(self, shape: Shape, own: Size, usual: Label) -> Label? {
 const max_targets = 10
 
 // A few spots from all round the shape, off the other shapes if that can be.
-fn Layout.targets_on(self, shape: Shape, own: Size) -> List<Spot> {
+fn Layout.targets_on(self, shape: Shape) -> List<Spot> {
   all = shape.targets()
-  unshared = all.filter(spot => not @any_other(own, other => other.meets(Box.about(spot, 1.0))))
+  unshared = all.filter(spot => not @any_other(shape, other => other.meets(Box.about(spot, slack))))
   spots = if unshared.is_empty() { all } else { unshared }
   count = min(spots.size, max_targets)
   from_centre_out(List.filled_by(count, i => spots[i * spots.size / count]), shape)
@@ -140,29 +165,34 @@ fn Layout.places_off(self, targets: [Spot], length: F64, usual: Label) -> List<L
 // Only a line this short can make it plain that a label doesn't name what it's right next to.
 const short_pointer = 40.0
 
-// The line's length, plus what it would be worth adding to be rid of anything awkward. None if the
-// label could mislead.
-fn Layout.cost_of(self, label: Label, length: F64, own: Size) -> F64? {
+// It's worth this much more line to keep a label apart from other shapes.
+const crowding_cost = 200.0
+
+// And this much more to keep the line itself off other shapes and marks.
+const crossing_cost = 60.0
+
+// The line's length, plus the cost of anything awkward. None if the label could mislead.
+fn Layout.cost_of(self, label: Label, length: F64, own: Shape) -> F64? {
   if not @stands_apart(label, own) {
-    if length > short_pointer or not @has_free_middle(label, own) { return none }
-    return length + 200.0
+    if length > short_pointer or @any_other(own, other => seems_on(other, label)) { return none }
+    return length + crowding_cost
   }
 
   line = try label.pointer()
   is_crossing =
     @any_other(own, other => other.is_crossed_by(line)) or @marks.any(mark => line.meets(mark))
-  if is_crossing { length + 60.0 } else { length }
+  if is_crossing { length + crossing_cost } else { length }
 }
 
 // Off the shape, and joined to it by as short and clear a line as there's room for.
-fn Layout.joined_to(self, shape: Shape, own: Size, usual: Label) -> Label? {
-  targets = @targets_on(shape, own)
+fn Layout.joined_to(self, shape: Shape, usual: Label) -> Label? {
+  targets = @targets_on(shape)
   var best: Label? = none, least = F64.infinity()
   for length in pointer_lengths {
     for label in @places_off(targets, length, usual) {
       if least <= length { return best }
       if not @has_room_for(label) or shape.meets(label.box()) { continue }
-      cost = @cost_of(label, length, own) else continue
+      cost = @cost_of(label, length, shape) else continue
       if cost < least {
         best = label
         least = cost
@@ -174,56 +204,71 @@ fn Layout.joined_to(self, shape: Shape, own: Size, usual: Label) -> Label? {
 }
 
 // For a shape that's deep inside another: on both, but not running over a third.
-fn Layout.on_overlap(self, shape: Shape, own: Size, usual: Label) -> Label? {
+fn Layout.on_overlap(self, shape: Shape, usual: Label) -> Label? {
   places =
     from_centre_out(shape.inner_spots(), shape).filter_map(spot => usual.moved_to(spot, @canvas))
   try places.first_where(label => {
     is_on(shape, label)
       and @has_room_for(label)
-      and not @any_other(own, other => other.meets(label.box()) and not is_on(other, label))
+      and not @any_other(shape, other => other.meets(label.box()) and not is_on(other, label))
   })
 }
 
 // None if there's no room.
-fn Layout.name(edit self, shape: Shape, own: Size, usual: Label) -> Label? {
-  label = @close_to(shape, own, usual)
-    else @joined_to(shape, own, usual)
-    else @on_overlap(shape, own, usual)
+fn Layout.name(edit self, shape: Shape, usual: Label) -> Label? {
+  label = @in_usual_place(shape, usual)
+    else @close_to(shape, usual)
+    else @joined_to(shape, usual)
+    else @on_overlap(shape, usual)
   @keep(try label)
 }
 
 // A bed's label usually goes above it.
 pub fn Layout.name_bed(edit self, bed: Size, words: Str) -> Label? {
-  shape = try @shapes[bed]
-  @name(shape, bed, Label.new(above(shape.box), words))
+  shape = try @shapes.get(:bed(bed))
+  @name(shape, Label.new(above(shape.box), words))
 }
+
+// A shape has to be taller than this for a label to fit in it.
+const height_to_hold_label = 24.0
 
 // An obstacle's name usually goes in its middle if it fits, or else below it.
 pub fn Layout.name_obstacles(edit self) -> List<Label> {
   var labels = List<Label>()
   for i in 0..@field.yard.obstacles.size {
-    (own, name) = (@field.beds.size + i, @field.yard.obstacles[i].name)
-    shape = @shapes[own] else continue
-    fits = shape.box.extent().y > 24.0 and roughly_fits(name, shape.box.extent().x)
+    shape = @shapes.get(:obstacle(i)) else continue
+    name = @field.yard.obstacles[i].name
+    fits = shape.box.extent().y > height_to_hold_label and roughly_fits(name, shape.box.extent().x)
     usual = Label.new(if fits { shape.box.centre() } else { below(shape.box) }, name)
-    labels.push(@name(shape, own, usual) else continue)
+    labels.push(@name(shape, usual) else continue)
   }
 
   labels
 }
 
-// Below a stake's marker, above it, to one side or at a corner, wherever there's first room that's
-// no nearer to another stake.
-pub fn Layout.label_stake(edit self, marker: Box, words: Str) -> Label? {
+// Below a stake's marker, above it, to each side and at each corner. Each is a share, across and
+// down, of the distance that takes a label clear of the marker.
+const places_round_stake = [
+  vec2(0.0, 1.0),
+  vec2(0.0, -1.0),
+  vec2(1.0, 0.0),
+  vec2(-1.0, 0.0),
+  vec2(0.6, 1.0),
+  vec2(0.6, -1.0),
+  vec2(-0.6, 1.0),
+  vec2(-0.6, -1.0),
+]
+
+// Wherever there's first room that's off the shapes, and no nearer to another stake.
+pub fn Layout.label_stake(edit self, stake: Size, words: Str) -> Label? {
+  marker = @stakes[stake]
   centred = Label.new(marker.centre(), words)
-  away = marker.extent() / 2.0 + centred.half_size + 1.0
-  sides = [(0.0, 1.0), (0.0, -1.0), (1.0, 0.0), (-1.0, 0.0)]
-  corners = [(0.6, 1.0), (0.6, -1.0), (-0.6, 1.0), (-0.6, -1.0)]
-  for (x, y) in sides[..] + corners {
-    label = centred.moved_to(centred.middle + away.times(vec2(x, y)), @canvas) else continue
-    if not @has_room_for(label) or not @has_free_middle(label, none) { continue }
+  away = marker.extent() / 2.0 + centred.half_size + slack
+  for share in places_round_stake {
+    label = centred.moved_to(centred.middle + away.times(share), @canvas) else continue
+    if not @has_room_for(label) or @shapes.any((_, shape) => seems_on(shape, label)) { continue }
     gap = (label.middle - centred.middle).length()
-    if @marks.all(other => (label.middle - other.centre()).length() >= gap) { return @keep(label) }
+    if @stakes.all(other => (label.middle - other.centre()).length() >= gap) { return @keep(label) }
   }
 
   none

@@ -78,8 +78,8 @@ fn layout_for(canvas: Canvas, survey: Survey, film: Film) -> Layout {
   rope = Line { from: canvas.pixel(last.pivot.spot()), to: canvas.pixel(last.goat) }
   on_stake = Box.about(canvas.pixel(survey.field.stake.at.spot()), stake_radius + 1.0)
   flags = survey.laps.map(lap => art.flag_box(canvas.pixel(lap.limit.goat)))
-  marks = flags + [on_stake, art.goat_box(rope.to)]
-  Layout.new(survey.field, canvas, marks, ScaleBar.new(canvas).box(), [rope])
+  other_marks = flags + [art.goat_box(rope.to)]
+  Layout.new(survey.field, canvas, [on_stake], other_marks, [rope])
 }
 
 // The nearest bed has first choice, and walled-off ones have last.

@@ -114,11 +114,11 @@ fn Sheet.stake_pixel(self, place: Place) -> Spot { @canvas.pixel(place.stake.at.
 fn Sheet.labels_and_stakes(self) -> Text {
   (field, places) = (@plan.field, @plan.places)
   markers = places.map(place => Box.about(@stake_pixel(place), marker_radius))
-  var layout = Layout.new(field, @canvas, markers, ScaleBar.new(@canvas).box())
+  var layout = Layout.new(field, @canvas, markers)
   var on_beds = List<Label>(), ropes = List<Label?>()
   for i, bed in field.beds { on_beds.push(layout.name_bed(i, bed.name) else continue) }
   for i, place in places {
-    ropes.push(layout.label_stake(markers[i], "{metres.show(place.rope)} m"))
+    ropes.push(layout.label_stake(i, "{metres.show(place.rope)} m"))
   }
 
   names = (layout.name_obstacles() + on_beds).map(label => label.svg())

@@ -5,8 +5,16 @@ import ./geometry { Spot }
 import ./outline { Outline }
 import ./plane { Box, Line }
 
+// A position in the field's beds, or in its yard's obstacles.
+pub type ShapeId = bed(Size) | obstacle(Size)
+
 // `shown` is the parts of `sides` that are on the map, and `box` goes round all that's there.
-pub type Shape { sides: List<Line>, shown: List<Line>, pub readonly box: Box }
+pub type Shape {
+  pub readonly id: ShapeId,
+  sides: List<Line>,
+  shown: List<Line>,
+  pub readonly box: Box,
+}
 
 // Counts the sides that a line going right from the spot would cross.
 fn encloses(sides: [Line], spot: Spot) -> Bool {
@@ -19,7 +27,7 @@ fn encloses(sides: [Line], spot: Spot) -> Bool {
 }
 
 // None if it's wholly off the map.
-pub fn Shape.new(canvas: Canvas, outline: Outline) -> Shape? {
+pub fn Shape.new(id: ShapeId, canvas: Canvas, outline: Outline) -> Shape? {
   sides = outline.edges.map(edge => Line {
     from: canvas.pixel(edge.from.spot()),
     to: canvas.pixel(edge.to.spot()),
@@ -31,7 +39,7 @@ pub fn Shape.new(canvas: Canvas, outline: Outline) -> Shape? {
   spots =
     shown.flat_map(side => [side.from, side.to]) + corners.filter(corner => encloses(sides, corner))
   if spots.is_empty() { return none }
-  Shape { sides, shown, box: Box.around(spots) }
+  Shape { id, sides, shown, box: Box.around(spots) }
 }
 
 pub fn Shape.has(self, spot: Spot) -> Bool { @box.has(spot) and encloses(@sides, spot) }
