@@ -25,24 +25,21 @@ None.
 - With open ground all round the stake, each lap starts due east. Otherwise it starts along a wall.
 - The rope may brush a corner or lie along a wall. Of corners in a row, it winds on the farthest. The goat steps over its own rope and the stake, and beds don't catch the rope.
 - A post is a polygon of 8 to 64 sides, by its size, with its corners on the circle or under a millimetre inside it, and never outside. It has another corner wherever it needs one to touch an obstacle that the circle touches. So a way round a post can seem shorter than it is, but never longer, and the area is the polygon's.
-- A name on the stake, the rope or the paddock is ignored, so `rope feet: 30` is still 30 metres. A name can't have `#` or `:` in it.
+- A name on the stake, the rope or the paddock is ignored. A name can't have `#` or `:` in it.
 - A stake is refused inside an obstacle, going by a post's true circle, and at a point where obstacles meet with open ground on two sides.
-- A bed that the goat can just touch is in reach, even one that's drawn inside a building and shares its wall.
-- The suggested rope is the most whole steps that leave 5 mm to spare, and may be longer than the present one. Without `--step`, a step is a centimetre. If even one is too long, the advice is to move the stake. If no bed can be reached, any rope will do.
+- The suggested rope may be longer than the present one. If no bed can be reached, any rope will do.
 - Distances are printed to the nearest centimetre, and the verdict goes by the unrounded ones. So a bed at "5 m" may be out of reach of a 5 m rope.
 - The area includes any beds that are eaten, and is given to five figures.
 - The map also takes in any corner of a shape, and any end of a shortest way, that's near by README.md's rule. A far shape is drawn if it happens to fall on the map.
 - A label goes by the part of its shape that's on the map, and lies wholly on the map. So there's none for a shape that's off the map or only in its outer four pixels, or for a name that's wider than the map.
 - A label is on or beside its shape if it can't be taken there to name another. Otherwise a thin line, of up to about a third of the map's width, joins it to a dot on the shape. Its middle is never on another bed or obstacle, unless it's on its own shape too.
-- No label covers another label, its line, a stake or the scale bar. None is under a flag, or under the goat or rope of the still picture, though they pass over labels as they move. No two lines cross. A label with no such place is left off.
-- Beds get room before obstacles do. In a walk, the nearer bed by the shortest way comes first, and walled-off ones last. Ties go to the earlier in the field, as do all beds in a plan, and obstacles. A plan's rope lengths come between the beds and the obstacles.
+- No label covers another's line or the scale bar. None is under a flag, or under the goat or rope of the still picture, though they pass over labels as they move. No two lines cross. A label with no such place is left off.
+- In a walk, beds get room for their labels in the order of their shortest ways, and walled-off ones last. Ties go to the earlier in the field, as do all beds in a plan, and obstacles. A plan's rope lengths come between the beds and the obstacles.
 - The animation loops, and lasts at most 75 seconds unless `--seconds` says otherwise. A viewer that can't animate shows its end.
-- The picture is never saved over the field's file, whether that's named or redirected to standard input. What fed a pipe can't be known.
 
 ## Other rules for a plan
 - The goat touches a square's centre if the rope just gets there, with each span rounded up to a micrometre, as in the walk.
 - The field's own stake has to be one that's accepted, but may be outside the paddock or in a bed.
-- A place where the advice is to move the stake is left out, even if that's only because of the step, and the field's own rope would be safe there.
 - A place may be walled off from the stake before it, since the goat is led there.
 - A paddock that's missing or too large is reported with no line. An N of 2^63 or more is a bad command line.
 - The map goes on past the paddock, to show all the ground where the goat strays.
