@@ -18,13 +18,13 @@ None.
 12. Every label can be read, and belongs plainly to the shape that it names.
 
 ## Other rules
-- The goat is a point at the rope's end, and fits through any gap that's wider than nothing.
+- The goat fits through any gap that's wider than nothing.
 - The goat makes side trips round corners, to grass that its two laps would miss. Every catch and side trip is animated, however large that makes the picture.
 - On each lap, the goat winds to its limit from the first corner that the rope catches on. At other corners it turns back once what's ahead is nearer by another way.
 - It also turns back once the rope is on 5,000 corners, and the report says so. That changes neither the grazed area nor the verdict.
 - With open ground all round the stake, each lap starts due east. Otherwise it starts along a wall.
 - The rope may brush a corner or lie along a wall. Of corners in a row, it winds on the farthest. The goat steps over its own rope and the stake, and beds don't catch the rope.
-- A post is a polygon of 8 to 64 sides, by its size, with its corners on the circle or under a millimetre inside it, and never outside. It has another corner wherever it needs one to touch an obstacle that the circle touches. So a way round a post can seem shorter than it is, but never longer, and the area is the polygon's.
+- A post is a polygon of 8 to 64 sides, by its size, with its corners on the circle or under a millimetre inside it. It has another corner wherever it needs one to touch an obstacle that the circle touches. So a way round a post can seem shorter than it is, but never longer.
 - A name on the stake, the rope or the paddock is ignored. A name can't have `#` or `:` in it.
 - A stake is refused inside an obstacle, going by a post's true circle, and at a point where obstacles meet with open ground on two sides.
 - The suggested rope may be longer than the present one. If no bed can be reached, any rope will do.
@@ -42,7 +42,6 @@ None.
 - The field's own stake has to be one that's accepted, but may be outside the paddock or in a bed.
 - A place may be walled off from the stake before it, since the goat is led there.
 - A paddock that's missing or too large is reported with no line. An N of 2^63 or more is a bad command line.
-- The map goes on past the paddock, to show all the ground where the goat strays.
 - Ground has the colour of the first stake to reach it, and a line in each stake's colour marks where its rope ends. After eight stakes, each reuses the colour that's farthest away.
 - A list under the map has each stake's place, rope and fresh grass. The rope's length is also beside the stake on the map, if there's room off the beds and obstacles that's no nearer to another stake. Where stakes are close, a later one's number covers an earlier one's.
 - Each stake takes two seconds of the animation, or less if that would pass the 75.

@@ -92,7 +92,7 @@ In the picture the stakes appear in order. Printing it, or a viewer that can't a
 
 ## What the map shows
 
-The map shows all the grazed ground, and the nearest part of every bed and obstacle that's near it. The rest of a long one may run off the edge, and far ones are left out. A walk's report has every bed.
+The map shows all the grazed ground, even outside a paddock, and the nearest part of every bed and obstacle that's near it. The rest of a long one may run off the edge, and far ones are left out. A walk's report has every bed.
 
 To see what's near, draw the smallest north-south rectangle round the grazed ground, and in a plan round the paddock too. Then move each side out by three quarters of the longer side's length. A shape is near if any of it is inside. In the open, that's up to one and a half ropes beyond the goat's reach to the north, south, east or west.
 
@@ -104,7 +104,7 @@ A label is on or beside its own shape, or is joined to it by a thin line. No lab
 - A bed that the goat can just touch is in reach, even if it's against the inside of a building's wall.
 - A coarse step can say to move the stake, or leave a place out of a plan, where the field's rope is safe.
 - Posts are polygons, so the silo's area is 578.67 m², against the textbook's 578.43. Posts that close a fence should overlap by 2 mm, or the goat may slip between them.
-- An orchard of 100 trees takes a second or two, and one of 400 up to a minute. So can a plan among 100 trees in the largest paddock. A large orchard's picture is also slow to open and play.
+- A large orchard's picture is slow to open and play. Drawing 100 trees takes a second or two, but 400 can take a minute, and so can a plan among 100 trees in the largest paddock.
 - Printing a walk shows only what's been grazed so far.
 - `-o` refuses to replace the field's file if that's named or redirected to standard input, but it can replace one that was piped in.
 

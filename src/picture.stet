@@ -1,4 +1,4 @@
-// The SVG: a heading, the map of the field, a gauge of the rope and a key.
+// The SVG of a walk: a heading, the map of the field, a gauge of the rope and a key.
 import vectors { vec2 }
 import ./animation
 import ./art
